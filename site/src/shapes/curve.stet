@@ -39,3 +39,21 @@ pub fn mileage(points: [Point]) -> List<F64> {
 }
 
 pub fn length(points: [Point]) -> F64 { mileage(points).last() else 0.0 }
+
+// Points on the curve from its start, with `spacing` of curve between each and the next.
+pub fn spaced(points: [Point], spacing: F64) -> List<Point> {
+  require spacing > 0.0
+
+  var found = List<Point>(), ahead = 0.0
+  for i in 1..points.size {
+    stride = distance(points[i - 1], points[i])
+    while ahead < stride {
+      found.push(points[i - 1].mix(points[i], ahead / stride))
+      ahead += spacing
+    }
+
+    ahead -= stride
+  }
+
+  found
+}

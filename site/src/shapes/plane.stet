@@ -22,3 +22,24 @@ pub fn ease(part: F64) -> F64 {
   t = part.clamp(0.0, 1.0)
   t * t * (3.0 - 2.0 * t)
 }
+
+pub data Area { left: F64, top: F64, right: F64, bottom: F64 }
+
+pub fn Area.holds(self, at: Point) -> Bool { @left <= at.x <= @right and @top <= at.y <= @bottom }
+
+pub fn Area.nearest(self, to: Point) -> Point {
+  point(to.x.clamp(@left, @right), to.y.clamp(@top, @bottom))
+}
+
+pub fn Area.inset(self, by: F64) -> Area {
+  Area { left: @left + by, top: @top + by, right: @right - by, bottom: @bottom - by }
+}
+
+// Points that cover the area in rows and columns.
+pub fn Area.grid(self, spacing: F64) -> List<Point> {
+  columns = ((@right - @left) / spacing).to_int_clamped(0, 10_000) + 1
+  rows = ((@bottom - @top) / spacing).to_int_clamped(0, 10_000) + 1
+  List.filled_by(columns * rows, i => {
+    point(@left + F64(i % columns) * spacing, @top + F64(i / columns) * spacing)
+  })
+}
