@@ -1,0 +1,64 @@
+import ../shapes/plane { distance, point }
+import ./crossings { eight_code, gauss_code, simple_code }
+import ./knot { Kind }
+import ./posts { Post, Posts }
+
+const mouth = point(500.0, 200.0)
+
+fn route_round(posts: Posts) -> Route { Route(mouth, posts, posts.swing().aim) }
+
+// The overs and unders of the part of the body that a knot is tied in.
+pub fn code_of(animal: Body, knot: Knot) -> Text {
+  (from, to) = (F64(knot.start / fine), F64(knot.end() / fine))
+  gauss_code(animal.joints.filter(joint => from <= joint.along <= to))
+}
+
+pub fn code_for(kind: Kind) -> Str {
+  if kind == :simple { simple_code } else { eight_code }
+}
+
+test "with no knots, the body starts at the mouth and touches each post" {
+  animal = pose(route_round(Posts()), [], Sway {})
+  expect distance(animal.head(), mouth) < 0.01
+  for post in Posts().places {
+    nearest = animal.joints.map(joint => distance(joint.at, post)).min() else 0.0
+    expect 22.0 < nearest < 36.0
+  }
+}
+
+type Start = Int where 0 <= it <= 950
+
+test "a knot has its overs and unders wherever it is, and wherever the posts are" (
+  tie: Tie,
+  start: Start,
+  moves: List<(Post, u8, u8)>,
+  seconds: u8,
+) {
+  var posts = Posts()
+  for (post, x, y) in moves { posts.move(post, point(F64(x) * 4.7, 400.0 + F64(y) * 2.0)) }
+
+  knot = Knot { tie, start: start * fine }
+  animal = pose(route_round(posts), [knot], Sway { seconds: F64(seconds), lash: 20.0 })
+  expect code_of(animal, knot) == code_for(tie.kind)
+}
+
+// Whether any joint jumps as a knot slides between two places. A knot's outer loop swings round a
+// post much faster than the knot slides, so a big move is halved until it's small or is a jump.
+fn jumps(tie: Tie, from: Int, to: Int) -> Bool {
+  route = route_round(Posts())
+  before = pose(route, [Knot { tie, start: from }], Sway {})
+  after = pose(route, [Knot { tie, start: to }], Sway {})
+  for i, joint in after.joints {
+    if distance(joint.at, before.joints[i].at) > 3.0 {
+      middle = (from + to) / 2
+      return to - from <= 1 or jumps(tie, from, middle) or jumps(tie, middle, to)
+    }
+  }
+
+  false
+}
+
+test "a knot slides on at one end and off at the other without a jump" {
+  tie = Tie { kind: each(Kind.simple, Kind.figure_eight), girth: :vast }
+  for start in -700..1760 by 4 { expect not jumps(tie, start * fine, (start + 4) * fine) }
+}

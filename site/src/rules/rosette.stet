@@ -1,0 +1,89 @@
+// The figures that tiles settle into. A rosette grows outward a ring at a time: first a heart, then
+// rings of petals, and last the ripples that spread from it. Each ring takes its shape from the
+// pattern at the moment that it's begun, so a rosette is a record of how the engine was tuned.
+import math { pi, tau }
+import ../shapes/curve
+import ../shapes/plane { Point, angle_of, heading }
+import ./posts { Swing }
+import ./tile { Spot }
+
+const petal_rings = 6
+const ripple_rings = 2
+
+// The distance from one tile of a ring to the next.
+const pitch = 10.8
+
+// `spread` is extra room between rings. Tiles that are `on_point` lie as diamonds.
+pub data Pattern { swing: Swing, spread: F64, on_point: Bool }
+
+// A ring runs at `radius` between its petals, and rises `height` further out at their tips.
+data Outline { radius: F64 = 0.0, height: F64 = 0.0, petals: Int = 1, turn: F64 = 0.0 }
+
+// `aim` is where the tail was aiming when the rosette was begun.
+pub type Rosette {
+  pub readonly middle: Point,
+  pub readonly aim: Point,
+  rings: Int = 0,
+  edge: Outline = Outline {},
+}
+
+pub fn Rosette.new(middle: Point, aim: Point) -> Rosette { Rosette { middle, aim } }
+
+pub fn Rosette.reach(self) -> F64 { @edge.radius + @edge.height + pitch }
+
+pub fn Rosette.is_finished(self) -> Bool { @rings >= petal_rings + ripple_rings }
+
+// Adds a ring, and gives its spots in order round it.
+pub fn Rosette.grow(edit self, pattern: Pattern) -> List<Spot> {
+  tilt = if pattern.on_point { pi / 4.0 } else { 0.0 }
+  @rings += 1
+  if @rings == 1 { return heart(@middle, tilt) }
+  @edge = if @rings <= petal_rings { @next_petals(pattern) } else { @next_ripple(pattern) }
+  spacing = if pattern.on_point { pitch * 1.15 } else { pitch }
+  @edge.spots(spacing).map(spot => Spot { at: @middle + spot.at, angle: spot.angle + tilt })
+}
+
+fn heart(middle: Point, tilt: F64) -> List<Spot> {
+  List.filled_by(7, i => {
+    angle = F64(i) * tau / 6.0
+    Spot { at: if i == 0 { middle } else { middle + heading(angle) * pitch }, angle: angle + tilt }
+  })
+}
+
+fn Rosette.next_petals(self, pattern: Pattern) -> Outline {
+  swing = pattern.swing
+
+  // Petals nest in those of the ring before only if there are as many of them, and they're as deep.
+  depth = F64(swing.depth) / 100.0 * 3.4 / F64(swing.petals)
+  nesting = if swing.petals == @edge.petals { min(@edge.height, @edge.radius * depth) } else { 0.0 }
+  radius = max(@edge.radius + @edge.height - nesting, pitch) + pitch + 0.6 + pattern.spread
+  turn = @edge.turn + F64(swing.curl) / 100.0 * 0.75 / F64(swing.petals)
+  Outline { radius, height: radius * depth, petals: swing.petals, turn }
+}
+
+fn Rosette.next_ripple(self, pattern: Pattern) -> Outline {
+  Outline {
+    radius: @reach() + 3.0 + pattern.spread,
+    height: F64(pattern.swing.depth) / 100.0 * 8.0,
+    petals: pattern.swing.petals * 2,
+    turn: @edge.turn,
+  }
+}
+
+// Every petal gets the same spots, which keeps the ring symmetrical.
+fn Outline.spots(self, spacing: F64) -> List<Spot> {
+  petal = List.filled_by(33, i => @point(F64(i) / 32.0))
+  count = (curve.length(petal) / spacing + 0.2).to_int_clamped(1, 1000)
+  halves = curve.spaced(petal, curve.length(petal) / F64(2 * count)) + [petal[32]]
+  List.filled_by(count * @petals, i => {
+    (turn, at) = (F64(i / count) * tau / F64(@petals), 2 * (i % count) + 1)
+    angle = angle_of(halves[at + 1] - halves[at - 1])
+    Spot { at: halves[at].rotate(heading(turn)), angle: angle + turn }
+  })
+}
+
+// The point that's `part` of the way round the first petal.
+fn Outline.point(self, part: F64) -> Point {
+  angle = @turn - pi / 2.0 + (part - 0.5) * tau / F64(@petals)
+  heading(angle) * (@radius + @height * (part * pi).sin().abs().pow(1.4))
+}
