@@ -12,9 +12,9 @@ pub table Kind | label: Str     | length: Int | span: Int {
 // The last two columns say how many tiles each kind of knot pries out.
 pub table Girth | label: Str | percent: Int | simple_bite: Int | eight_bite: Int {
   snug          | "Snug"     | 100          | 1                | 3
-  plump         | "Plump"    | 108          | 4                | 8
-  stout         | "Stout"    | 117          | 9                | 15
-  vast          | "Vast"     | 130          | 16               | 24
+  plump         | "Plump"    | 108          | 5                | 9
+  stout         | "Stout"    | 117          | 12               | 20
+  vast          | "Vast"     | 130          | 24               | 36
 }
 
 pub data Tie { kind: Kind, girth: Girth }

@@ -1,0 +1,100 @@
+// The hagfish's two strokes. In the first, knots climb from the tail, and each braces at the neck
+// and pries a load of tiles. In the second, a knot runs back down for each load and flicks it off.
+import ./body
+import ./ledger { Ledger }
+import ./train { Knot, Train, fine }
+import ./tuning { Tuning, speed }
+
+// A climbing knot braces this far from the head.
+const neck = 34 * fine
+
+// How long a knot has to strain before the tiles give.
+pub const strain_ms = 650
+
+// Each collar of slime is pushed along this far ahead of its knot.
+pub const collar_lead = 14 * fine
+
+pub type Engine {
+  pub readonly ledger: Ledger,
+  pub readonly train: Train,
+  // How many of this stroke's knots have pried or flicked their load.
+  worked: Int,
+  pub readonly strained_ms: Int,
+}
+  claim 0 <= @worked <= @train.knots.size
+  // The animal only carries what this stroke's knots have pried, so no load is ever left behind.
+  claim if @train.stroke == :prying { @ledger.loads.size == @worked }
+  // Every knot that's on its way down has a load to wipe.
+  claim if @train.stroke == :wiping { @train.knots.size - @worked <= @ledger.loads.size }
+
+pub fn Engine.new(tiles: Size) -> Engine {
+  Engine { ledger: Ledger(tiles), train: Train(:prying), worked: 0, strained_ms: 0 }
+}
+
+pub fn Engine.is_finished(self) -> Bool { @ledger.picture.is_empty() and @ledger.loads.is_empty() }
+
+// The knot that's pressed against the picture, if any. The others wait while it works.
+pub fn Engine.braced(self) -> Knot? {
+  knot = try @train.knots.get(@worked)
+  is_braced = @train.stroke == :prying and knot.start <= neck and not @ledger.picture.is_empty()
+  if is_braced { knot } else { none }
+}
+
+// The knot that's wiping one of the ledger's loads, if it's been tied yet.
+pub fn Engine.wiper(self, load: Size) -> Knot? {
+  if @train.stroke == :wiping { @train.knots.get(@worked + load) } else { none }
+}
+
+// Runs for a moment. A braced knot only strains while the mouth `has_grip`, and then it pries what
+// `choose` gives it for the size of its bite.
+pub fn Engine.step(
+  edit self,
+  ms: u8,
+  tuning: Tuning,
+  has_grip: Bool,
+  choose: fn([Int], Int) -> List<Int>,
+) {
+  claim @ledger.total == old @ledger.total
+
+  // Whatever the tuning says now, a knot that's on the body is still the same knot afterward.
+  claim every i, knot in old @train.knots {
+    knot.is_off() or (i < @train.knots.size and @train.knots[i].tie == knot.tie)
+  }
+
+  if @wants_knot(tuning) { @train.tie(tuning.tie) } else if @train.has_run_off() { @turn_round() }
+
+  if @braced() is some(knot) {
+    if has_grip { @strained_ms += ms }
+    if @strained_ms >= strain_ms { @pry(choose(@ledger.picture, knot.tie.bite())) }
+  } else {
+    @train.slide(speed(tuning.slime) * ms)
+    @flick_if_due()
+  }
+}
+
+fn Engine.wants_knot(self, tuning: Tuning) -> Bool {
+  match @train.stroke {
+    :prying => @train.knots.size < tuning.knots and not @ledger.picture.is_empty()
+    :wiping => @train.knots.size - @worked < @ledger.loads.size
+  }
+}
+
+fn Engine.turn_round(edit self) {
+  @train = Train(if @ledger.loads.is_empty() { :prying } else { :wiping })
+  @worked = 0
+}
+
+fn Engine.pry(edit self, tiles: [Int]) {
+  proved require @braced() is not none
+
+  @ledger.pry(tiles)
+  @worked += 1
+  @strained_ms = 0
+}
+
+fn Engine.flick_if_due(edit self) {
+  knot = @wiper(0) else return
+  if knot.end() + collar_lead < body.length * fine { return }
+  @ledger.shed()
+  @worked += 1
+}

@@ -1,0 +1,35 @@
+// Everything that a visitor can adjust. The engine only reads this, so no control can reach a knot
+// that's already tied, or a tile.
+import ../shapes/plane { Point }
+import ./knot { Tie }
+import ./posts { Posts }
+import ./rosette { Pattern }
+
+pub type Slime = Int where 1 <= it <= 10
+pub type KnotCount = Int where 1 <= it <= 5
+
+pub data Tuning {
+  tie: Tie = Tie { kind: :simple, girth: :stout },
+  knots: KnotCount = 2,
+  slime: Slime = 4,
+  posts: Posts = Posts(),
+  // Where the hagfish has been asked to eat.
+  lure: Point? = none,
+}
+
+// How fast knots slide, in units a second.
+pub fn speed(slime: Slime) -> Size { 160 + 70 * slime }
+
+claim every thin: Slime {
+  every thick: Slime {
+    if thin < thick { 0 < speed(thin) < speed(thick) }
+  }
+}
+
+pub fn Tuning.pattern(self) -> Pattern {
+  Pattern {
+    swing: @posts.swing(),
+    spread: F64(@slime) * 0.45,
+    on_point: @tie.kind == :figure_eight,
+  }
+}
