@@ -54,9 +54,13 @@ fn coil_stops(last_post: Point, rosette: Point) -> List<Stop> {
   })
 }
 
-// Goes `part` of the way to another route, so that the body follows a change and never jumps.
-pub fn Route.approach(edit self, goal: Route, part: F64) {
-  for i, stop in goal.stops { @stops[i] += (stop - @stops[i]) * part }
+// Drifts toward another route, so that the body follows a change and never jumps. It keeps up
+// closely with a post that's being dragged, while the head and the coil take their time.
+pub fn Route.approach(edit self, goal: Route, seconds: F64) {
+  for i, stop in goal.stops {
+    rate = if i == 0 { 3.0 } else if i <= posts.count { 12.0 } else { 1.5 }
+    @stops[i] += (stop - @stops[i]) * (1.0 - (-rate * seconds).exp())
+  }
 }
 
 pub fn Route.mouth(self) -> Point { @stops[0].at }

@@ -1,0 +1,109 @@
+// The whole seabed as time passes. This gives the engine a body to work with, and finds a place on
+// the floor for each tile that it flicks.
+import ../shapes/plane { Point, distance }
+import ./body { Body }
+import ./engine { Engine }
+import ./floor { Floor }
+import ./picture { Picture }
+import ./pose { Sway, pose }
+import ./route { Route }
+import ./tile { Spot }
+import ./tuning { Tuning }
+
+// The longest time that's simulated in one go.
+const step_ms = 20
+
+// A tile is adrift for at least this long, and those of a cluster land one after another.
+const drift_ms = 1100
+const patter_ms = 35
+
+// A tile's journey from the tail's tip to the floor. `rank` is its place in its load.
+pub data Throw { from: Point, rank: Int, to: Spot, thrown_ms: Int, lands_ms: Int }
+
+pub type Scene {
+  pub readonly engine: Engine,
+  pub readonly floor: Floor,
+  // These are in the same order as the ledger's floor.
+  pub readonly throws: List<Throw>,
+  pub readonly now_ms: Int,
+  pub readonly pried_ms: Int,
+  // Where the mouth is heading, and the lure that this was chosen for.
+  pub readonly site: Point,
+  lure: Point?,
+  route: Route,
+}
+  // Every tile that has left the animal has a spot on the floor.
+  claim @throws.size == @engine.ledger.floor.size
+
+pub fn Scene.new(picture: Picture, tuning: Tuning) -> Scene {
+  engine = Engine(picture.tiles.size)
+  site = picture.next_site(engine.ledger.picture, tuning.posts.places[0], tuning.lure)
+  route = Route(site, tuning.posts, tuning.posts.swing().aim)
+  Scene {
+    engine,
+    floor: Floor(),
+    throws: [],
+    now_ms: 0,
+    pried_ms: 0,
+    site,
+    lure: tuning.lure,
+    route,
+  }
+}
+
+pub fn Scene.advance(edit self, ms: Size, picture: Picture, tuning: Tuning) {
+  for _ in 0..ms / step_ms { @step(step_ms, picture, tuning) }
+
+  @step(u8(ms % step_ms), picture, tuning)
+}
+
+fn Scene.step(edit self, ms: u8, picture: Picture, tuning: Tuning) {
+  @now_ms += ms
+  goal = Route(@site, tuning.posts, @floor.rosette_for(tuning.posts.swing().aim).middle)
+  @route.approach(goal, F64(ms) / 1000.0)
+
+  (site, left) = (@site, @engine.ledger.picture.size)
+  has_grip = distance(@route.mouth(), site) < 5.0
+  @engine.step(ms, tuning, has_grip, (tiles, bite) => picture.cluster(tiles, site, bite))
+  flicked = @engine.ledger.floor[@throws.size..]
+  if not flicked.is_empty() {
+    tip = pose(@route, @engine.train.knots, sway(@now_ms, tuning, @throws)).tip()
+    for rank, tile in flicked {
+      to = @floor.settle(picture.tiles[tile].stone, tuning.pattern())
+      lands_ms = max(@now_ms + drift_ms, (@throws.last()?.lands_ms else 0) + patter_ms)
+      @throws.push(Throw { from: tip, rank, to, thrown_ms: @now_ms, lands_ms })
+    }
+  }
+
+  has_pried = @engine.ledger.picture.size < left
+  if has_pried { @pried_ms = @now_ms }
+  if has_pried or @lure != tuning.lure {
+    @lure = tuning.lure
+    @site = picture.next_site(@engine.ledger.picture, site, @lure)
+  }
+}
+
+pub fn Scene.body(self, tuning: Tuning) -> Body {
+  pose(@route, @engine.train.knots, sway(@now_ms, tuning, @throws))
+}
+
+// The tail swings wider for deeper petals, and whips after each flick.
+fn sway(now_ms: Int, tuning: Tuning, throws: [Throw]) -> Sway {
+  seconds = F64(now_ms) / 1000.0
+  var lash = (12.0 + 0.3 * F64(tuning.posts.swing().depth)) * (seconds * 2.1).sin()
+  if throws.last() is some(throw) {
+    since = F64(now_ms - throw.thrown_ms) / 1000.0
+    lash += 120.0 * (-since * 4.0).exp() * (since * 11.0).sin()
+  }
+
+  Sway { seconds, lash }
+}
+
+// How many of the throws have landed. They land in order.
+pub fn Scene.landed(self) -> Int { @throws.partition_point(throw => throw.lands_ms <= @now_ms) }
+
+// The tiles that the braced knot is about to pry.
+pub fn Scene.loosened(self, picture: Picture) -> List<Int> {
+  knot = @engine.braced() else return []
+  picture.cluster(@engine.ledger.picture, @site, knot.tie.bite())
+}

@@ -1,0 +1,64 @@
+import ../shapes/plane { Area, point }
+import ./knot { Tie }
+import ./pose { code_for, code_of }
+import ./posts { Post }
+import ./tile { Stone, Tile }
+import ./train { fine }
+import ./tuning { KnotCount, Slime }
+
+// 21 columns and 10 rows of tiles.
+fn slab() -> Picture {
+  homes = Area { left: 400.0, top: 150.0, right: 600.0, bottom: 240.0 }.grid(10.0)
+  tiles = List.filled_by(homes.size, i => {
+    Tile { home: Spot { at: homes[i], angle: 0.0 }, stone: Stone.all[i % 4] }
+  })
+
+  Picture { tiles, soft_spots: [point(500.0, 200.0)] }
+}
+
+test "a plump knot pries the tile at the soft spot, and its four neighbors" {
+  (picture, tuning) = (slab(), Tuning { tie: Tie { kind: :simple, girth: :plump }, knots: 1 })
+  var scene = Scene(picture, tuning)
+  scene.advance(6000, picture, tuning)
+  homes = scene.engine.ledger.loads[0].map(tile => (picture.home(tile).x, picture.home(tile).y))
+  expect homes == [(500.0, 190.0), (490.0, 200.0), (500.0, 200.0), (510.0, 200.0), (500.0, 210.0)]
+}
+
+test "a lure draws the mouth to the tile that's nearest to it" {
+  picture = slab()
+  var tuning = Tuning { tie: Tie { kind: :simple, girth: :snug }, knots: 1 }
+  var scene = Scene(picture, tuning)
+  tuning.lure = point(300.0, 100.0)
+  scene.advance(6000, picture, tuning)
+  expect scene.engine.ledger.loads[0] == [0]
+}
+
+type Change = tie(Tie) | knots(KnotCount) | slime(Slime) | drag(Post, u8, u8) | lure(u8)
+
+fn make(change: Change, edit tuning: Tuning) {
+  match change {
+    :tie(tie) => tuning.tie = tie
+    :knots(count) => tuning.knots = count
+    :slime(slime) => tuning.slime = slime
+    :drag(post, x, y) => tuning.posts.move(post, point(F64(x) * 4.7, 400.0 + F64(y) * 2.0))
+    :lure(x) => tuning.lure = point(F64(x) * 4.7, 100.0)
+  }
+}
+
+test "knots keep their overs and unders in the middle of any change" (changes: [Change; 8]) {
+  picture = slab()
+  var tuning = Tuning {}
+  var scene = Scene(picture, tuning)
+  for change in changes {
+    make(change, edit tuning)
+    for ms in [30, 60, 200, 1200] {
+      scene.advance(ms, picture, tuning)
+      animal = scene.body(tuning)
+      for knot in scene.engine.train.knots {
+        if knot.start >= 0 and F64(knot.end() / fine) <= animal.joints[280].along {
+          expect code_of(animal, knot) == code_for(knot.tie.kind)
+        }
+      }
+    }
+  }
+}
