@@ -1,5 +1,6 @@
 // Curves, each of which is a list of points that are joined by straight lines.
-import ./plane { Point, distance, point, toward }
+import math { tau }
+import ./plane { Point, distance, heading, point, toward }
 
 // Samples a cubic Bézier curve, leaving out its last point so that the next piece can begin there.
 pub fn bezier(from: Point, lead: Point, trail: Point, to: Point, steps: Size) -> List<Point> {
@@ -56,4 +57,32 @@ pub fn spaced(points: [Point], spacing: F64) -> List<Point> {
   }
 
   found
+}
+
+// The same as `through`, for stops that are written out by hand.
+pub fn sketch(stops: [(F64, F64)]) -> List<Point> { through(stops.map(((x, y)) => point(x, y))) }
+
+pub fn circle(middle: Point, radius: F64) -> List<Point> {
+  List.filled_by(49, i => middle + heading(F64(i) * tau / 48.0) * radius)
+}
+
+// A curve that runs beside this one, `by` to its right. That's inside a clockwise outline.
+pub fn beside(points: [Point], by: F64) -> List<Point> {
+  List.filled_by(points.size, i => {
+    way = toward(points[max(i - 1, 0)], points[min(i + 1, points.size - 1)])
+    points[i] + way.perpendicular() * by
+  })
+}
+
+// Whether a closed outline has `at` inside it.
+pub fn encloses(outline: [Point], at: Point) -> Bool {
+  var is_inside = false
+  for i, a in outline {
+    b = outline[if i == 0 { outline.size - 1 } else { i - 1 }]
+    if (a.y > at.y) != (b.y > at.y) and at.x < a.x + (b.x - a.x) * (at.y - a.y) / (b.y - a.y) {
+      is_inside = not is_inside
+    }
+  }
+
+  is_inside
 }
