@@ -7,6 +7,9 @@ import ./paver { Paver }
 
 const pitch = 10.0
 
+// Each tile is bedded in this much mortar, which hides what's beneath the joints.
+pub const mortar_reach = 10.0
+
 // This goes clockwise from the corner of the mouth. Each sketch ends at a sharp corner.
 pub const outline: List<Point> = sketch([
   (290, 296), (190, 290), (116, 268), (92, 195), (106, 116), (170, 82), (300, 72), (450, 74),

@@ -1,6 +1,7 @@
 import ../shapes/plane { Point }
 
-// The palette. The whale is made of the first four, and the seabed of the next four.
+// The palette. The whale is made of the first four, the seabed of the next four, and the face that
+// lies beneath mostly of the rest.
 pub table Stone | hue: Int | saturation: Int | lightness: Int {
   lapis         | 222      | 54              | 47
   turquoise     | 181      | 44              | 43
@@ -10,6 +11,13 @@ pub table Stone | hue: Int | saturation: Int | lightness: Int {
   slate         | 196      | 36              | 14
   night         | 215      | 45              | 8
   bronze        | 48       | 20              | 22
+  sand          | 31       | 52              | 66
+  ochre         | 25       | 48              | 55
+  clay          | 16       | 48              | 41
+  umber         | 10       | 42              | 21
+  jet           | 250      | 22              | 7
+  kelp          | 158      | 34              | 24
+  jade          | 150      | 40              | 42
 }
 
 // Where a tile lies, and how it's turned, in radians.

@@ -33,3 +33,6 @@ pub fn at_home(tiles: [Tile]) -> List<Patch> {
 
   patches
 }
+
+// With a round cap on its stroke, this is a dot at each point.
+pub fn dots(points: [Point]) -> Text { points.map(at => "M{pair(at)}h0").join("") }

@@ -1,0 +1,17 @@
+// The seabed is a stack of drawings, so that the browser only repaints those that have changed.
+import ../rules/ground
+import ./mosaics
+
+pub view Stage() {
+  <div class="stage">
+    <Layer aria-hidden="true"><mosaics.Seabed/><mosaics.Face/></Layer>
+    <Layer aria-hidden="true"><mosaics.Irises/></Layer>
+    <Layer role="img" aria-label="A mosaic of a whale"><mosaics.Whale/></Layer>
+    <Layer aria-hidden="true"><mosaics.Settled/></Layer>
+    <div class="gloom"></div>
+  </div>
+}
+
+view Layer(children: view(), ...svg) {
+  <svg viewBox="0 0 {ground.seabed.right} {ground.seabed.bottom}" ...>children()</svg>
+}
