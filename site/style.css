@@ -19,6 +19,7 @@ main {
   grid-template-columns: minmax(0, 1fr) 19.5rem;
   height: 100dvh;
   padding: 0;
+  background: var(--deep);
 }
 
 /* The seabed */

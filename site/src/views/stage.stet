@@ -1,5 +1,7 @@
 // The seabed is a stack of drawings, so that the browser only repaints those that have changed.
 import ../rules/ground
+import ../world
+import ./hagfish { Hagfish }
 import ./mosaics
 
 pub view Stage() {
@@ -9,6 +11,9 @@ pub view Stage() {
     <Layer role="img" aria-label="A mosaic of a whale"><mosaics.Whale/></Layer>
     <Layer aria-hidden="true"><mosaics.Settled/></Layer>
     <div class="gloom"></div>
+    <Layer role="img" aria-label="A hagfish">
+      <Hagfish body={world.body} slime={world.tuning.slime}/>
+    </Layer>
   </div>
 }
 
