@@ -5,6 +5,7 @@
 :root {
   --deep: #050a0f;
   --gold: #dfae55;
+  --faint: #9db0b8;
   --slime: #b9f5e4;
   --font-heading: "Iowan Old Style", "Palatino Linotype", Palatino, Georgia, "Liberation Serif", serif;
 }
@@ -51,4 +52,27 @@ main {
   background:
     radial-gradient(ellipse 55% 50% at 42% 34%, #9fe8ff14, transparent),
     radial-gradient(ellipse 75% 75% at 48% 48%, transparent 50%, #02070cb0);
+}
+
+/* The panel */
+
+.panel {
+  display: grid;
+  align-content: safe center;
+  gap: 1.15rem;
+  padding: 1rem 1.25rem;
+  overflow-y: auto;
+  color: #e9e4d6;
+}
+
+.panel h1 {
+  margin: 0 0 0.5rem;
+  color: var(--gold);
+  font: 1.9rem/1.05 var(--font-heading);
+}
+
+.panel header p {
+  margin: 0;
+  color: var(--faint);
+  font-size: 0.82rem;
 }

@@ -1,7 +1,15 @@
+import ./views/account { Account }
 import ./views/stage { Stage }
 
 view Page() {
   <main class="dark">
     <div class="tank"><Stage/></div>
+    <aside class="panel">
+      <header>
+        <h1>"The Knot That Eats Mosaics"</h1>
+        <p>"A hagfish is taking a whale apart."</p>
+      </header>
+      <Account/>
+    </aside>
   </main>
 }

@@ -95,6 +95,12 @@ pub fn Body.joint_at(self, along: F64) -> Int {
   min(@joints.partition_point(joint => joint.along < along), link_count)
 }
 
+pub fn Body.point_at(self, along: F64) -> Point {
+  next = max(@joint_at(along), 1)
+  (before, after) = (@joints[next - 1], @joints[next])
+  before.at.mix(after.at, ((along - before.along) / (after.along - before.along)).clamp(0.0, 1.0))
+}
+
 // The vector of length 1 that points toward the tail at a joint.
 pub fn Body.direction_at(self, joint: Int) -> Point {
   plane.toward(@joints[max(joint - 1, 0)].at, @joints[min(joint + 1, link_count)].at)

@@ -1,6 +1,7 @@
 // The seabed is a stack of drawings, so that the browser only repaints those that have changed.
 import ../rules/ground
 import ../world
+import ./cargo
 import ./hagfish { Hagfish }
 import ./mosaics
 
@@ -12,7 +13,10 @@ pub view Stage() {
     <Layer aria-hidden="true"><mosaics.Settled/></Layer>
     <div class="gloom"></div>
     <Layer role="img" aria-label="A hagfish">
+      <cargo.Loosened/>
       <Hagfish body={world.body} slime={world.tuning.slime}/>
+      <cargo.Carried/>
+      <cargo.Drifting/>
     </Layer>
   </div>
 }

@@ -1,0 +1,66 @@
+// Helpers that read the page back, as numbers and shapes.
+import test_tabs { BrowserTab, css, open_tab }
+import ./shapes/plane { Point, point }
+
+// Every frame has to be simulated, so these tests use few.
+pub fn open_page() -> BrowserTab {
+  tab = open_tab("/")
+  tab.set_frame_rate(4)
+  tab
+}
+
+// The panel's figures for the picture, the animal and the floor.
+pub fn figures(tab: BrowserTab) -> List<Int> {
+  tab.texts(css(".account dd"))
+    .map(text => text.replace(",", "").to_int() else panic("not a number"))
+}
+
+// The `d` of each path that's a child of a match. The matches have to be siblings.
+fn paths_in(tab: BrowserTab, group: Str) -> List<Text> {
+  var paths = List<Text>()
+  for parent in each_match(tab, group) {
+    for path in each_match(tab, "{parent} > path") {
+      paths.push(tab.attribute(css(path), "d") else "")
+    }
+  }
+
+  paths
+}
+
+// A selector for each match of one whose matches are siblings.
+pub fn each_match(tab: BrowserTab, selector: Str) -> List<Text> {
+  total = tab.count(css(selector))
+  var found = List<Text>(), child = 0
+  while found.size < total {
+    child += 1
+    one = "{selector}:nth-child({child})"
+    if tab.count(css(one)) == 1 { found.push(one) }
+  }
+
+  found
+}
+
+// The points of each piece of a path.
+pub fn pieces(path: Str) -> List<List<Point>> {
+  path.split('M').list()[1..].map(piece => {
+    words = piece.replace("Z", "").replace("h0", "").split(' ').list()
+    numbers = words.map(word => word.to_float() else panic("not a number"))
+    List.filled_by(numbers.size / 2, i => point(numbers[2 * i], numbers[2 * i + 1]))
+  })
+}
+
+// About where each tile of a group is drawn.
+pub fn tiles_in(tab: BrowserTab, group: Str) -> List<Point> {
+  paths_in(tab, group).flat_map(path => pieces(path)).map(corners => {
+    var sum = point(0.0, 0.0)
+    for corner in corners { sum += corner }
+
+    sum / F64(corners.size)
+  })
+}
+
+// How many tiles are drawn in the picture, on the animal, and on or above the floor.
+pub fn drawn(tab: BrowserTab) -> List<Int> {
+  on_floor = tiles_in(tab, ".settled").size + tiles_in(tab, ".drifting").size
+  [tiles_in(tab, ".in-picture").size, tiles_in(tab, ".carried").size, on_floor]
+}
