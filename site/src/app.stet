@@ -1,4 +1,5 @@
 import ./views/account { Account }
+import ./views/dials { Dials }
 import ./views/stage { Stage }
 
 view Page() {
@@ -9,6 +10,7 @@ view Page() {
         <h1>"The Knot That Eats Mosaics"</h1>
         <p>"A hagfish is taking a whale apart."</p>
       </header>
+      <Dials/>
       <Account/>
     </aside>
   </main>

@@ -64,3 +64,8 @@ pub fn drawn(tab: BrowserTab) -> List<Int> {
   on_floor = tiles_in(tab, ".settled").size + tiles_in(tab, ".drifting").size
   [tiles_in(tab, ".in-picture").size, tiles_in(tab, ".carried").size, on_floor]
 }
+
+// The line down the middle of the hagfish, from its head to its tail.
+pub fn drawn_body(tab: BrowserTab) -> List<Point> {
+  pieces(tab.attribute(css(".stage .hagfish .slime"), "d") else "")[0]
+}

@@ -26,3 +26,5 @@ task run {
     last_frame = now
   }
 }
+
+pub fn retune(tuning: Tuning) { @tuning = tuning }

@@ -5,8 +5,11 @@ import ./knot { Tie }
 import ./posts { Posts }
 import ./rosette { Pattern }
 
-pub type Slime = Int where 1 <= it <= 10
-pub type KnotCount = Int where 1 <= it <= 5
+pub const thickest_slime = 10
+pub const most_knots = 5
+
+pub type Slime = Int where 1 <= it <= thickest_slime
+pub type KnotCount = Int where 1 <= it <= most_knots
 
 pub data Tuning {
   tie: Tie = Tie { kind: :simple, girth: :stout },
