@@ -48,6 +48,8 @@ main {
   will-change: transform;
 }
 
+#water { touch-action: none }
+
 .gloom {
   background:
     radial-gradient(ellipse 55% 50% at 42% 34%, #9fe8ff14, transparent),

@@ -8,7 +8,7 @@ view Page() {
     <aside class="panel">
       <header>
         <h1>"The Knot That Eats Mosaics"</h1>
-        <p>"A hagfish is taking a whale apart."</p>
+        <p>"A hagfish is taking a whale apart. Drag the posts to shape what it lays down."</p>
       </header>
       <Dials/>
       <Account/>

@@ -1,8 +1,10 @@
 // The page's state: how the hagfish is tuned, and how far it has got.
 import ./mosaics/face
 import ./mosaics/whale
+import ./rules/posts { Post }
 import ./rules/scene { Scene }
 import ./rules/tuning { Tuning }
+import ./shapes/plane { Point }
 
 pub live picture = whale.lay(face.eyes)
 
@@ -13,6 +15,8 @@ pub var scene = Scene(@picture, @tuning)
 pub live ledger = @scene.engine.ledger
 pub live throws = @scene.throws
 pub live landed = @scene.landed()
+pub live is_finished = @scene.engine.is_finished()
+pub live pattern = @tuning.pattern()
 
 pub live body = @scene.body(@tuning)
 
@@ -28,3 +32,5 @@ task run {
 }
 
 pub fn retune(tuning: Tuning) { @tuning = tuning }
+
+pub fn move_post(post: Post, to: Point) { @tuning.posts.move(post, to) }

@@ -1,4 +1,5 @@
 // The tiles that are lying still, from the lowest layer to the highest.
+import ../hand
 import ../mosaics/face
 import ../mosaics/seabed
 import ../mosaics/whale
@@ -15,7 +16,7 @@ pub view Face() {
 
 pub view Irises() {
   live iris = ink.at_home(face.lay_iris())
-  live glance = face.glance(world.body.head())
+  live glance = face.glance(hand.hovering else world.body.head())
 
   <clipPath id="sockets">
     <path d={face.sockets.map(socket => ink.polygon(socket)).join("")}/>

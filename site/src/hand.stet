@@ -1,0 +1,49 @@
+// What the visitor's pointer is doing on the seabed.
+import ./rules/ground
+import ./rules/posts { Post }
+import ./shapes/plane { Point, distance, point }
+import ./world
+
+// A press this near to a post takes hold of it. A finger is given more room than a mouse.
+pub const mouse_reach = 36.0
+const finger_reach = 72.0
+
+// `offset` is from the pointer to the post's middle, so that the post doesn't jump when it's taken.
+data Grip { pointer: Int, post: Post, offset: Point }
+
+var grips: List<Grip> = []
+
+// Where a mouse is, while it's over the seabed.
+pub var hovering: Point? = none
+
+pub fn is_holding(post: Post) -> Bool { @grips.any(grip => grip.post == post) }
+
+pub live is_dragging = not @grips.is_empty()
+
+// The event gives pixels on the screen, and the seabed may be drawn at any size.
+fn place_of(event: PointerEvent) -> Point {
+  point(event.x, event.y) * (ground.seabed.right / event.width)
+}
+
+pub fn press(event: PointerEvent) {
+  if event.button != 0 { return }
+  release(event)
+  at = place_of(event)
+  reach = if event.touch { finger_reach } else { mouse_reach }
+  places = world.tuning.posts.places
+  post = places.find_where(place => distance(place, at) <= reach) else return
+  if not is_holding(post) {
+    @grips.push(Grip { pointer: event.id, post, offset: places[post] - at })
+  }
+}
+
+pub fn move(event: PointerEvent) {
+  if not event.touch { @hovering = place_of(event) }
+  if @grips.first_where(grip => grip.pointer == event.id) is some(grip) {
+    world.move_post(grip.post, place_of(event) + grip.offset)
+  }
+}
+
+pub fn release(event: PointerEvent) { @grips.retain(grip => grip.pointer != event.id) }
+
+pub fn leave() { @hovering = none }

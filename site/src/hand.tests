@@ -1,0 +1,94 @@
+import test_tabs { BrowserTab, css, wait }
+import ./reading { drawn_body, each_match, open_page, pieces, tiles_in }
+import ./shapes/curve
+
+with test_tabs
+
+fn water() -> Text { css("#water") }
+
+fn transforms(tab: BrowserTab, selector: Str) -> List<Text> {
+  each_match(tab, selector).map(one => tab.attribute(css(one), "transform") else "")
+}
+
+fn drag(tab: BrowserTab, from: (F64, F64), to: (F64, F64)) {
+  tab.point_at(water(), from.0, from.1)
+  tab.pointer_down()
+  tab.point_at(water(), to.0, to.1)
+  tab.pointer_up()
+}
+
+fn places(tab: BrowserTab, selector: Str = ".post") -> List<Point> {
+  transforms(tab, selector)
+    .map(text => pieces(text.replace("translate(", "M").replace(")", ""))[0][0])
+}
+
+// A pointer lands on whole pixels, which are a little larger than the seabed's units.
+fn is_at(tab: BrowserTab, post: Int, x: F64, y: F64) -> Bool {
+  distance(places(tab)[post], point(x, y)) < 2.0
+}
+
+test "a post follows a drag from where it was taken, and stays where it's let go" {
+  tab = open_page()
+  drag(tab, (380.0, 460.0), (210.0, 605.0))
+  tab.point_at(water(), 100.0, 800.0)
+  expect is_at(tab, 0, 200.0, 600.0)
+}
+
+test "the body follows a dragged post, and is as long as ever on the way" {
+  tab = open_page()
+  drag(tab, (370.0, 455.0), (200.0, 600.0))
+  for _ in 0..4 {
+    wait(250ms)
+    expect curve.length(drawn_body(tab)).is_near(1680.0, 1.0)
+  }
+
+  expect drawn_body(tab).any(joint => distance(joint, point(200.0, 600.0)) < 40.0)
+}
+
+test "the arrow keys move a post, but not off the floor" {
+  tab = open_page()
+  tab.focus(css(".post", text: "6 petals"))
+  tab.press("left")
+  for _ in 0..6 { tab.press("up") }
+
+  expect places(tab)[0] == point(355.0, 419.0)
+}
+
+test "two fingers drag two posts, and an interruption lets go of both" {
+  tab = open_page()
+  tab.finger_down(water(), 370.0, 455.0, finger: 1)
+  tab.finger_down(water(), 580.0, 500.0, finger: 2)
+  tab.finger_move(water(), 200.0, 500.0, finger: 1)
+  tab.finger_move(water(), 800.0, 500.0, finger: 2)
+  expect is_at(tab, 0, 200.0, 500.0) and is_at(tab, 1, 800.0, 500.0)
+  expect tab.count(css(".post.held")) == 2
+  tab.cancel_touch()
+  expect tab.count(css(".post.held")) == 0
+}
+
+test "posts in a row promise round ripples, and tiles then land on the dots" {
+  tab = open_page()
+  drag(tab, (370.0, 455.0), (850.0, 800.0))
+  drag(tab, (520.0, 665.0), (500.0, 800.0))
+  drag(tab, (580.0, 500.0), (675.0, 800.0))
+  expect tab.texts(css(".post")) == ["7 petals", "flat ripples", "0% curl"]
+
+  // The tail aims 230 beyond the last post, and keeps 130 from the floor's edge.
+  dots = pieces(tab.attribute(css(".forecast"), "d") else "").map(dot => dot[0])
+  expect distance(dots[0], point(270.0, 764.0)) < 3.0
+  radii = dots[dots.size - 40..].map(dot => distance(dot, dots[0]))
+  expect radii.all(radius => radius.is_near(radii[0], 0.5))
+
+  wait(30s)
+  landed = tiles_in(tab, ".settled").filter(tile => tile.x < 450.0)
+  expect landed.size == 48
+  expect landed.all(tile => dots.any(dot => distance(dot, tile) < 3.5))
+}
+
+test "the eyes under the whale follow the pointer" {
+  tab = open_page()
+  tab.point_at(water(), 60.0, 200.0)
+  expect places(tab, selector: ".iris")[0].x < -15.0
+  tab.point_at(water(), 1100.0, 200.0)
+  expect places(tab, selector: ".iris")[0].x > 15.0
+}

@@ -1,0 +1,44 @@
+.shadow { fill: #0007 }
+.marble { fill: #c9c4b0 }
+.boss { fill: var(--gold); stroke: #6b5524 }
+.arrows { fill: #4a3812 }
+
+.flutes {
+  fill: none;
+  stroke: #686b64;
+  stroke-width: 4.5;
+  stroke-dasharray: 0 1;
+  stroke-linecap: round;
+}
+
+.post { cursor: grab; outline: none }
+.post.held { cursor: grabbing }
+
+.post circle { fill: transparent; stroke: var(--gold); stroke-width: 2; stroke-opacity: 0 }
+.post:is(:hover, :focus-visible, .held) circle { stroke-opacity: 0.9 }
+
+.post text {
+  fill: #e9e4d6;
+  stroke: var(--deep);
+  stroke-width: 5;
+  stroke-linejoin: round;
+  paint-order: stroke;
+  font: italic 19px var(--font-heading);
+  text-anchor: middle;
+  pointer-events: none;
+}
+
+.forecast,
+.waiting {
+  stroke-width: 3.5;
+  stroke-linecap: round;
+  stroke-opacity: 0.6;
+}
+
+.forecast { stroke: var(--slime); stroke-opacity: 0.25 }
+.forecast.bright { stroke-opacity: 0.85; stroke-width: 5 }
+
+@container (width < 600px) {
+  .post text { font-size: 32px; translate: 0 10px }
+  .forecast, .waiting { stroke-width: 5 }
+}

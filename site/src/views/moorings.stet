@@ -1,0 +1,85 @@
+// The posts, and the marks on the floor that show what they'll make the tail do.
+import ../hand
+import ../rules/posts { Post, Swing }
+import ../rules/tile { Stone }
+import ../shapes/plane { point }
+import ../world
+import ./ink
+
+const key_step = 15.0
+
+// Each post is the stump of a fluted column. The hagfish passes over these.
+pub view Stumps() {
+  for post, at in world.tuning.posts.places key post {
+    <g transform="translate({ink.pair(at)})">
+      <circle class="shadow" cx="5" cy="8" r={posts.radius + 1.0}/>
+      <circle class="marble" r={posts.radius}/>
+      <circle class="flutes" r={posts.radius - 1.0} pathLength="14"/>
+      <circle class="boss" r="9"/>
+      <path
+        class="arrows"
+        d="M0-7l2.6 3.4h-5.2zM0 7l2.6-3.4h-5.2zM-7 0l3.4 2.6v-5.2zM7 0l-3.4 2.6v-5.2z"
+      />
+    </g>
+  }
+}
+
+// These are on top of everything, so that a post can always be taken hold of.
+pub view Handles() {
+  for post, at in world.tuning.posts.places key post {
+    <g
+      class="post"
+      class.held={hand.is_holding(post)}
+      transform="translate({ink.pair(at)})"
+      tabindex="0"
+      role="application"
+      aria-label="Post {post + 1}, {effect(post, world.pattern.swing)}. The arrow keys move it."
+      on.keydown={nudge(post, event)}
+    >
+      <circle r={hand.mouse_reach}/>
+      <text y="56">{effect(post, world.pattern.swing)}</text>
+    </g>
+  }
+}
+
+fn effect(post: Post, swing: Swing) -> Text {
+  match post {
+    0 => "{swing.petals} petals"
+    1 if swing.depth == 0 => "flat ripples"
+    1 => "{swing.depth}% deep"
+    else => "{swing.curl}% curl"
+  }
+}
+
+fn nudge(post: Post, event: KeyEvent) {
+  way = match event.key {
+    "ArrowLeft" => point(-1.0, 0.0)
+    "ArrowRight" => point(1.0, 0.0)
+    "ArrowUp" => point(0.0, -1.0)
+    "ArrowDown" => point(0.0, 1.0)
+    else => return
+  }
+
+  event.prevent_default()
+  world.move_post(post, world.tuning.posts.places[post] + way * key_step)
+}
+
+// Colored dots mark the rest of each ring that's been begun, and pale ones the rings to come.
+pub view Forecast() {
+  live floor = world.scene.floor
+
+  <path
+    class="forecast"
+    class.bright={hand.is_dragging}
+    d={ink.dots(@floor.forecast(world.pattern).map(spot => spot.at))}
+  />
+  for stone in Stone.all {
+    spots = @floor.waiting_for(stone)
+    if spots.is_empty() { continue }
+    <path
+      class="waiting"
+      d={ink.dots(spots.map(spot => spot.at))}
+      stroke="hsl({stone.hue} {stone.saturation}% {stone.lightness}%)"
+    />
+  }
+}
