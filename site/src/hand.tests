@@ -74,9 +74,10 @@ test "posts in a row promise round ripples, and tiles then land on the dots" {
   expect tab.texts(css(".post")) == ["7 petals", "flat ripples", "0% curl"]
 
   // The tail aims 230 beyond the last post, and keeps 130 from the floor's edge.
+  // The seventh dot is the middle of the heart.
   dots = pieces(tab.attribute(css(".forecast"), "d") else "").map(dot => dot[0])
-  expect distance(dots[0], point(270.0, 764.0)) < 3.0
-  radii = dots[dots.size - 40..].map(dot => distance(dot, dots[0]))
+  expect distance(dots[6], point(270.0, 764.0)) < 3.0
+  radii = dots[dots.size - 40..].map(dot => distance(dot, dots[6]))
   expect radii.all(radius => radius.is_near(radii[0], 0.5))
 
   wait(30s)

@@ -1,9 +1,10 @@
-// Decides where each discarded tile settles. Every ring is of one stone, so a tile joins the ring
-// that its stone has begun, or else begins the next ring of the rosette that the tail is aiming at.
+// Decides where each discarded tile settles. Tiles come off the whale in no useful order, so
+// they're sorted as they land: pale stones and dark ones go to separate rings, and within a ring
+// each wreath is of one stone. That keeps a rosette symmetrical in color as well as in shape.
 import ../shapes/plane { Point, distance }
 import ../shapes/scatter { Scatter }
 import ./ground
-import ./rosette { Pattern, Rosette }
+import ./rosette { Pattern, Rosette, Wreath }
 import ./tile { Spot, Stone }
 
 // The middles of two tiles are never closer than this.
@@ -15,11 +16,19 @@ const wanted_room = 100.0
 // A rosette is left as it is once the tail's aim has moved this far.
 const loyalty = 110.0
 
+type Tone = pale | dark
+
+fn tone_of(stone: Stone) -> Tone {
+  if stone.lightness > 50 { :pale } else { :dark }
+}
+
 pub type Floor {
   earlier: List<Rosette> = [],
   latest: Rosette? = none,
-  // The unfilled spots of each stone's ring, with the next one last.
-  waiting: Map<Stone, List<Spot>> = Map(),
+  // The wreaths that no stone has begun, of the pale ring and the dark one, with the next one last.
+  spare: Map<Tone, List<Wreath>> = Map(),
+  // The unfilled spots of each stone's wreath.
+  waiting: Map<Stone, Wreath> = Map(),
   // All the spots of all the rings, filled or not.
   taken: Scatter = Scatter(),
 }
@@ -30,23 +39,35 @@ pub fn Floor.settle(edit self, stone: Stone, pattern: Pattern) -> Spot {
   // A ring may have no room at all, but a new rosette's heart always has some.
   loop {
     if @waiting.get_or_insert(stone, []).pop() is some(spot) { return spot }
-    ring = @begin_ring(pattern)
-    @waiting[stone] = ring.reversed()
+    if @spare.get_or_insert(tone_of(stone), []).pop() is some(wreath) {
+      @waiting[stone] = wreath
+    } else {
+      ring = @begin_ring(pattern)
+      @spare[tone_of(stone)] = ring
+    }
   }
 }
 
-fn Floor.begin_ring(edit self, pattern: Pattern) -> List<Spot> {
-  var rosette = @rosette_for(pattern.swing.aim), ring = List<Spot>()
+fn Floor.begin_ring(edit self, pattern: Pattern) -> List<Wreath> {
+  var rosette = @rosette_for(pattern.swing.aim)
   if @latest is some(latest) and latest != rosette { @earlier.push(latest) }
-  for spot in rosette.grow(pattern) {
-    if @is_open(spot.at, rosette.middle) {
-      @taken.add(spot.at)
-      ring.push(spot)
-    }
-  }
+  var ring = List<Wreath>()
+  for wreath in rosette.grow(pattern) { ring.push(@reserve(wreath, rosette.middle)) }
 
   @latest = rosette
   ring
+}
+
+// Takes those of the spots that are open, and gives them.
+fn Floor.reserve(edit self, spots: [Spot], middle: Point) -> Wreath {
+  var reserved = List<Spot>()
+  for spot in spots {
+    if not @is_open(spot.at, middle) { continue }
+    @taken.add(spot.at)
+    reserved.push(spot)
+  }
+
+  reserved
 }
 
 // A ring breaks off where it meets an earlier rosette, as a ripple does at a rock. On a crowded
@@ -61,12 +82,14 @@ fn clearance(rosette: Rosette, at: Point) -> F64 { distance(at, rosette.middle) 
 
 // The rosette that the next ring would go to.
 pub fn Floor.rosette_for(self, aim: Point) -> Rosette {
-  if @latest is some(latest) and not latest.is_finished() and distance(latest.aim, aim) < loyalty {
+  if @latest is some(latest) and not latest.is_finished() and is_aimed_at(latest, aim) {
     return latest
   }
 
   Rosette(@open_site(aim), aim)
 }
+
+fn is_aimed_at(rosette: Rosette, aim: Point) -> Bool { distance(rosette.aim, aim) < loyalty }
 
 // The nearest place to `aim` that has room for a rosette, or else the roomiest that's left.
 fn Floor.open_site(self, aim: Point) -> Point {
@@ -87,16 +110,26 @@ fn Floor.room_at(self, at: Point) -> F64 {
   if @latest is some(latest) { min(room, clearance(latest, at)) } else { room }
 }
 
-// The spots that rings have set aside for this stone.
-pub fn Floor.waiting_for(self, stone: Stone) -> List<Spot> { @waiting.get(stone) else [] }
+// The middle of the rosette that the tail coils round. It stays by a finished one until the next
+// is begun, unless its aim is moved.
+pub fn Floor.focus(self, aim: Point) -> Point {
+  if @latest is some(latest) and is_aimed_at(latest, aim) { latest.middle } else { @open_site(aim) }
+}
+
+// The unfilled spots of the rings that have been begun. No change of pattern moves these.
+pub fn Floor.promised(self) -> List<Spot> {
+  spots_of(@waiting.values()) + @spare.values().flat_map(ring => spots_of(ring))
+}
 
 // The rings that would finish the next rosette, if the pattern stayed as it is.
 pub fn Floor.forecast(self, pattern: Pattern) -> List<Spot> {
   var future = copy self
-  var spots = future.begin_ring(pattern)
+  var wreaths = future.begin_ring(pattern)
   while future.latest is some(latest) and not latest.is_finished() {
-    spots.append(future.begin_ring(pattern))
+    wreaths.append(future.begin_ring(pattern))
   }
 
-  spots
+  spots_of(wreaths)
 }
+
+fn spots_of(wreaths: [Wreath]) -> List<Spot> { wreaths.flat_map(wreath => wreath) }

@@ -1,5 +1,5 @@
 import math { tau }
-import ../shapes/plane { heading, point }
+import ../shapes/plane { angle_of, heading, point }
 import ./posts { Swing }
 
 const aim = point(600.0, 650.0)
@@ -13,7 +13,7 @@ fn fifth_ring(first: Pattern, then: Pattern) -> List<Spot> {
   var floor = Floor()
   for _ in 0..4 { _ = floor.begin_ring(first) }
 
-  floor.begin_ring(then)
+  spots_of(floor.begin_ring(then)).sorted_by(spot => angle_of(spot.at - aim))
 }
 
 // How many times a ring swings out past its middle distance from the aim.
@@ -46,7 +46,7 @@ test "a rosette looks the same when it's turned by one petal" {
   }
 }
 
-test "each stone keeps to a ring of its own" {
+test "pale and dark stones keep to rings of their own" {
   var floor = Floor()
   for _ in 0..7 {
     expect distance(floor.settle(:gold, pattern_of(5, 0)).at, aim) < 12.0
@@ -54,10 +54,28 @@ test "each stone keeps to a ring of its own" {
   }
 }
 
+type WhaleStone = Int where 0 <= it < 4
+
+test "matching spots get the same stone, whatever order the stones come in" (
+  stones: [WhaleStone; 60],
+) {
+  var floor = Floor(), laid = List<(Point, Int)>()
+  for stone in stones {
+    laid.push((floor.settle(Stone.all[stone], pattern_of(6, 60)).at, stone))
+  }
+
+  for (at, stone) in laid {
+    turned = aim + (at - aim).rotate(heading(tau / 6.0))
+    expect laid.all(other => distance(other.0, turned) > 0.01 or other.1 == stone)
+  }
+}
+
 test "tiles settle just where the forecast said" {
-  var floor = Floor()
-  for spot in Floor().forecast(pattern_of(7, 50)) {
-    expect floor.settle(:pearl, pattern_of(7, 50)) == spot
+  var floor = Floor(), unfilled = Floor().forecast(pattern_of(7, 50))
+  for left in reverse 0..unfilled.size {
+    spot = floor.settle(:pearl, pattern_of(7, 50))
+    unfilled.retain(other => other != spot)
+    expect unfilled.size == left
   }
 }
 

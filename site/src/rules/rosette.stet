@@ -3,7 +3,7 @@
 // pattern at the moment that it's begun, so a rosette is a record of how the engine was tuned.
 import math { pi, tau }
 import ../shapes/curve
-import ../shapes/plane { Point, angle_of, heading }
+import ../shapes/plane { Point, angle_of, heading, point }
 import ./posts { Swing }
 import ./tile { Spot }
 
@@ -33,21 +33,30 @@ pub fn Rosette.reach(self) -> F64 { @edge.radius + @edge.height + pitch }
 
 pub fn Rosette.is_finished(self) -> Bool { @rings >= petal_rings + ripple_rings }
 
-// Adds a ring, and gives its spots in order round it.
-pub fn Rosette.grow(edit self, pattern: Pattern) -> List<Spot> {
-  tilt = if pattern.on_point { pi / 4.0 } else { 0.0 }
+// The spots of a ring that match one another: the same place on both sides of every petal.
+pub type Wreath = List<Spot>
+
+// Adds a ring, and gives its wreaths from the roots of the petals to their tips.
+pub fn Rosette.grow(edit self, pattern: Pattern) -> List<Wreath> {
+  (tilt, spacing) = if pattern.on_point { (pi / 4.0, pitch * 1.15) } else { (0.0, pitch) }
   @rings += 1
-  if @rings == 1 { return heart(@middle, tilt) }
-  @edge = if @rings <= petal_rings { @next_petals(pattern) } else { @next_ripple(pattern) }
-  spacing = if pattern.on_point { pitch * 1.15 } else { pitch }
-  @edge.spots(spacing).map(spot => Spot { at: @middle + spot.at, angle: spot.angle + tilt })
+  if @rings > 1 {
+    @edge = if @rings <= petal_rings { @next_petals(pattern) } else { @next_ripple(pattern) }
+  }
+
+  wreaths = if @rings == 1 { heart() } else { @edge.wreaths(spacing) }
+  wreaths.map(wreath => wreath.map(spot => Spot {
+    at: @middle + spot.at,
+    angle: spot.angle + tilt,
+  }))
 }
 
-fn heart(middle: Point, tilt: F64) -> List<Spot> {
-  List.filled_by(7, i => {
-    angle = F64(i) * tau / 6.0
-    Spot { at: if i == 0 { middle } else { middle + heading(angle) * pitch }, angle: angle + tilt }
-  })
+fn heart() -> List<Wreath> {
+  angles = List.filled_by(6, i => F64(i) * tau / 6.0)
+  [
+    angles.map(angle => Spot { at: heading(angle) * pitch, angle }),
+    [Spot { at: point(0.0, 0.0), angle: 0.0 }],
+  ]
 }
 
 fn Rosette.next_petals(self, pattern: Pattern) -> Outline {
@@ -70,15 +79,27 @@ fn Rosette.next_ripple(self, pattern: Pattern) -> Outline {
   }
 }
 
-// Every petal gets the same spots, which keeps the ring symmetrical.
-fn Outline.spots(self, spacing: F64) -> List<Spot> {
-  petal = List.filled_by(33, i => @point(F64(i) / 32.0))
-  count = (curve.length(petal) / spacing + 0.2).to_int_clamped(1, 1000)
-  halves = curve.spaced(petal, curve.length(petal) / F64(2 * count)) + [petal[32]]
-  List.filled_by(count * @petals, i => {
-    (turn, at) = (F64(i / count) * tau / F64(@petals), 2 * (i % count) + 1)
-    angle = angle_of(halves[at + 1] - halves[at - 1])
-    Spot { at: halves[at].rotate(heading(turn)), angle: angle + turn }
+fn Outline.wreaths(self, spacing: F64) -> List<Wreath> {
+  petal = @first_petal(spacing)
+  var wreaths = List.filled((petal.size + 1) / 2, List<Spot>())
+  for number in 0..@petals {
+    turn = F64(number) * tau / F64(@petals)
+    for i, spot in petal {
+      turned = Spot { at: spot.at.rotate(heading(turn)), angle: spot.angle + turn }
+      wreaths[min(i, petal.size - 1 - i)].push(turned)
+    }
+  }
+
+  wreaths
+}
+
+// Shares the petal's edge out evenly, and puts a spot in the middle of each share.
+fn Outline.first_petal(self, spacing: F64) -> List<Spot> {
+  edge = List.filled_by(33, i => @point(F64(i) / 32.0))
+  count = (curve.length(edge) / spacing + 0.2).to_int_clamped(1, 1000)
+  halves = curve.spaced(edge, curve.length(edge) / F64(2 * count)) + [edge[32]]
+  List.filled_by(count, i => {
+    Spot { at: halves[2 * i + 1], angle: angle_of(halves[2 * i + 2] - halves[2 * i]) }
   })
 }
 

@@ -59,7 +59,7 @@ pub fn Scene.advance(edit self, ms: Size, picture: Picture, tuning: Tuning) {
 
 fn Scene.step(edit self, ms: u8, picture: Picture, tuning: Tuning) {
   @now_ms += ms
-  goal = Route(@site, tuning.posts, @floor.rosette_for(tuning.posts.swing().aim).middle)
+  goal = Route(@site, tuning.posts, @floor.focus(tuning.posts.swing().aim))
   @route.approach(goal, F64(ms) / 1000.0)
 
   (site, left) = (@site, @engine.ledger.picture.size)

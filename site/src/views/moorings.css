@@ -29,16 +29,16 @@
 }
 
 .forecast,
-.waiting {
+.promised {
   stroke-width: 3.5;
   stroke-linecap: round;
-  stroke-opacity: 0.6;
 }
 
+.promised { stroke: var(--gold); stroke-opacity: 0.5 }
 .forecast { stroke: var(--slime); stroke-opacity: 0.25 }
 .forecast.bright { stroke-opacity: 0.85; stroke-width: 5 }
 
 @container (width < 600px) {
   .post text { font-size: 32px; translate: 0 10px }
-  .forecast, .waiting { stroke-width: 5 }
+  .forecast, .promised { stroke-width: 5 }
 }

@@ -1,7 +1,6 @@
 // The posts, and the marks on the floor that show what they'll make the tail do.
 import ../hand
 import ../rules/posts { Post, Swing }
-import ../rules/tile { Stone }
 import ../shapes/plane { point }
 import ../world
 import ./ink
@@ -64,7 +63,7 @@ fn nudge(post: Post, event: KeyEvent) {
   world.move_post(post, world.tuning.posts.places[post] + way * key_step)
 }
 
-// Colored dots mark the rest of each ring that's been begun, and pale ones the rings to come.
+// Gold dots mark the rest of each ring that's been begun, and pale ones the rings to come.
 pub view Forecast() {
   live floor = world.scene.floor
 
@@ -73,13 +72,5 @@ pub view Forecast() {
     class.bright={hand.is_dragging}
     d={ink.dots(@floor.forecast(world.pattern).map(spot => spot.at))}
   />
-  for stone in Stone.all {
-    spots = @floor.waiting_for(stone)
-    if spots.is_empty() { continue }
-    <path
-      class="waiting"
-      d={ink.dots(spots.map(spot => spot.at))}
-      stroke="hsl({stone.hue} {stone.saturation}% {stone.lightness}%)"
-    />
-  }
+  <path class="promised" d={ink.dots(@floor.promised().map(spot => spot.at))}/>
 }
