@@ -5,12 +5,12 @@ with test_tabs
 
 test "through a whole cycle, each tile is drawn once, and where the panel says that it is" {
   tab = open_page()
-  expect tab.is_visible("All 2,198 tiles")
+  expect tab.is_visible("All 1,818 tiles")
   before = figures(tab)
   for _ in 0..15 {
     wait(1s)
     expect drawn(tab) == figures(tab)
-    expect figures(tab).sum() == 2198
+    expect figures(tab).sum() == 1818
   }
 
   // Two stout simple knots take twelve tiles each.

@@ -5,10 +5,10 @@ import ../shapes/curve { sketch }
 import ../shapes/plane { Point, point }
 import ./paver { Paver }
 
-const pitch = 10.0
+const pitch = 11.0
 
 // Each tile is bedded in this much mortar, which hides what's beneath the joints.
-pub const mortar_reach = 10.0
+pub const mortar_reach = 11.0
 
 // This goes clockwise from the corner of the mouth. Each sketch ends at a sharp corner.
 pub const outline: List<Point> = sketch([

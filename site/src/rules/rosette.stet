@@ -11,7 +11,7 @@ const petal_rings = 6
 const ripple_rings = 2
 
 // The distance from one tile of a ring to the next.
-const pitch = 10.8
+const pitch = 11.0
 
 // `spread` is extra room between rings. Tiles that are `on_point` lie as diamonds.
 pub data Pattern { swing: Swing, spread: F64, on_point: Bool }
@@ -38,7 +38,7 @@ pub type Wreath = List<Spot>
 
 // Adds a ring, and gives its wreaths from the roots of the petals to their tips.
 pub fn Rosette.grow(edit self, pattern: Pattern) -> List<Wreath> {
-  (tilt, spacing) = if pattern.on_point { (pi / 4.0, pitch * 1.15) } else { (0.0, pitch) }
+  (tilt, spacing) = if pattern.on_point { (pi / 4.0, pitch * 1.1) } else { (0.0, pitch) }
   @rings += 1
   if @rings > 1 {
     @edge = if @rings <= petal_rings { @next_petals(pattern) } else { @next_ripple(pattern) }
@@ -63,17 +63,17 @@ fn Rosette.next_petals(self, pattern: Pattern) -> Outline {
   swing = pattern.swing
 
   // Petals nest in those of the ring before only if there are as many of them, and they're as deep.
-  depth = F64(swing.depth) / 100.0 * 3.4 / F64(swing.petals)
+  depth = F64(swing.depth) / 100.0 * min(3.3 / F64(swing.petals), 0.62)
   nesting = if swing.petals == @edge.petals { min(@edge.height, @edge.radius * depth) } else { 0.0 }
   radius = max(@edge.radius + @edge.height - nesting, pitch) + pitch + 0.6 + pattern.spread
-  turn = @edge.turn + F64(swing.curl) / 100.0 * 0.75 / F64(swing.petals)
+  turn = @edge.turn + F64(swing.curl) / 100.0 * 0.5 / F64(swing.petals)
   Outline { radius, height: radius * depth, petals: swing.petals, turn }
 }
 
 fn Rosette.next_ripple(self, pattern: Pattern) -> Outline {
   Outline {
-    radius: @reach() + 3.0 + pattern.spread,
-    height: F64(pattern.swing.depth) / 100.0 * 8.0,
+    radius: @reach() + 1.0 + pattern.spread,
+    height: F64(pattern.swing.depth) / 100.0 * 6.0,
     petals: pattern.swing.petals * 2,
     turn: @edge.turn,
   }

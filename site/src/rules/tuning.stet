@@ -30,9 +30,5 @@ claim every thin: Slime {
 }
 
 pub fn Tuning.pattern(self) -> Pattern {
-  Pattern {
-    swing: @posts.swing(),
-    spread: F64(@slime) * 0.45,
-    on_point: @tie.kind == :figure_eight,
-  }
+  Pattern { swing: @posts.swing(), spread: F64(@slime) * 0.3, on_point: @tie.kind == :figure_eight }
 }

@@ -14,10 +14,12 @@ const berth = 58.0
 
 const pop_ms = 450.0
 
+const seed_spacing = 5.8
+
 // Tiles pack into a collar as seeds do in a sunflower.
 fn in_collar(middle: Point, rank: Int) -> Spot {
   angle = F64(rank) * 2.39996
-  Spot { at: middle + heading(angle) * (5.2 * F64(rank).sqrt()), angle }
+  Spot { at: middle + heading(angle) * (seed_spacing * F64(rank).sqrt()), angle }
 }
 
 fn between(from: Spot, to: Spot, part: F64) -> Spot {
@@ -59,7 +61,7 @@ fn rise(part: F64) -> F64 { 1.0 + 0.6 * (part * pi).sin() }
 pub view Carried() {
   for load, tiles in world.ledger.loads key load {
     middle = collar_middle(load)
-    radius = 9.0 + 5.2 * F64(tiles.size).sqrt() + 0.8 * F64(world.tuning.slime)
+    radius = 9.0 + seed_spacing * F64(tiles.size).sqrt() + 0.8 * F64(world.tuning.slime)
     <circle class="collar" cx={middle.x} cy={middle.y} r={radius}/>
     <Tiles class="carried" patches={carried_patches(load, middle)}/>
   }
