@@ -1,6 +1,6 @@
 @import "stet/look";
 
-@palette { color: #d9a441 }
+@palette { color: #d9a441; gray: cool }
 
 :root {
   --deep: #050a0f;
@@ -78,3 +78,12 @@ main {
   color: var(--faint);
   font-size: 0.82rem;
 }
+
+.buttons {
+  display: grid;
+  grid-template-columns: 1fr 1fr;
+  gap: 0.5rem;
+}
+
+.buttons .segmented { display: flex; grid-column: 1 / -1; width: 100% }
+.buttons .segmented button { flex: 1 }

@@ -1,4 +1,6 @@
+import widgets/dialog
 import ./views/account { Account }
+import ./views/buttons { Buttons }
 import ./views/dials { Dials }
 import ./views/stage { Stage }
 
@@ -12,6 +14,8 @@ view Page() {
       </header>
       <Dials/>
       <Account/>
+      <Buttons/>
     </aside>
+    <dialog.ConfirmDialog/>
   </main>
 }

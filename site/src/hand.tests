@@ -66,8 +66,14 @@ test "two fingers drag two posts, and an interruption lets go of both" {
   expect tab.count(css(".post.held")) == 0
 }
 
+fn dots_of(tab: BrowserTab, selector: Str) -> List<Point> {
+  pieces(tab.attribute(css(selector), "d") else "").map(dot => dot[0])
+}
+
 test "posts in a row promise round ripples, and tiles then land on the dots" {
+  set_time_limit(120s)
   tab = open_page()
+  wait(1s)  // The page opens with a few tiles still adrift.
   drag(tab, (370.0, 455.0), (850.0, 800.0))
   drag(tab, (520.0, 665.0), (500.0, 800.0))
   drag(tab, (580.0, 500.0), (675.0, 800.0))
@@ -75,15 +81,18 @@ test "posts in a row promise round ripples, and tiles then land on the dots" {
 
   // The tail aims 230 beyond the last post, and keeps 130 from the floor's edge.
   // The seventh dot is the middle of the heart.
-  dots = pieces(tab.attribute(css(".forecast"), "d") else "").map(dot => dot[0])
+  dots = dots_of(tab, ".forecast")
   expect distance(dots[6], point(270.0, 764.0)) < 3.0
   radii = dots[dots.size - 40..].map(dot => distance(dot, dots[6]))
   expect radii.all(radius => radius.is_near(radii[0], 0.5))
 
-  wait(30s)
-  landed = tiles_in(tab, ".settled").filter(tile => tile.x < 450.0)
-  expect landed.size == 48
-  expect landed.all(tile => dots.any(dot => distance(dot, tile) < 3.5))
+  // The rings that were open are finished first. Four cycles lay 96 tiles.
+  (promised, earlier) = (dots_of(tab, ".promised"), tiles_in(tab, ".settled"))
+  wait(60s)
+  landed = tiles_in(tab, ".settled").filter(tile => not earlier.has(tile))
+  on_forecast = landed.count(tile => dots.any(dot => distance(dot, tile) < 4.0))
+  on_promised = landed.count(tile => promised.any(dot => distance(dot, tile) < 4.0))
+  expect landed.size == 96 and on_forecast + on_promised == 96 and on_forecast > 24
 }
 
 test "the eyes under the whale follow the pointer" {

@@ -1,15 +1,31 @@
 // The page's state: how the hagfish is tuned, and how far it has got.
 import ./mosaics/face
 import ./mosaics/whale
+import ./rules/picture { Picture }
 import ./rules/posts { Post }
 import ./rules/scene { Scene }
 import ./rules/tuning { Tuning }
-import ./shapes/plane { Point }
+import ./shapes/plane { Point, point }
+
+// How many tiles are on the floor when the page opens.
+const head_start = 96
+
+pub table Pace | label: Str | rate: Size {
+  still        | "Pause"    | 0
+  slow         | "Run"      | 1
+  hurried      | "Hurry"    | 4
+}
 
 pub live picture = whale.lay(face.eyes)
 
 pub var tuning = Tuning {}
-pub var scene = Scene(@picture, @tuning)
+pub var scene = opening_scene(@picture)
+
+pub var pace: Pace = if Window.matches_media("(prefers-reduced-motion: reduce)") {
+  :still
+} else {
+  :slow
+}
 
 // The scene changes in every frame. These seldom do, so a view that reads them is seldom redrawn.
 pub live ledger = @scene.engine.ledger
@@ -20,15 +36,40 @@ pub live pattern = @tuning.pattern()
 
 pub live body = @scene.body(@tuning)
 
+// The page opens on work that's under way: a rosette has been begun, and the next few bites will
+// reach an eye.
+fn opening_scene(picture: Picture) -> Scene {
+  beside_eye = Tuning { lure: face.eyes[1] + point(105.0, 10.0) }
+  var opening = Scene(picture, beside_eye)
+  while opening.throws.size < head_start or opening.engine.train.stroke == :wiping {
+    opening.advance(100, picture, beside_eye)
+  }
+
+  opening
+}
+
 task run {
   var last_frame = (await Window.next_frame()).to_int_clamped()
   loop {
     now = (await Window.next_frame()).to_int_clamped()
 
     // A hidden tab gets no frames, so a long gap counts as a short one.
-    @scene.advance((now - last_frame).clamp(0, 250), @picture, @tuning)
+    ms = (now - last_frame).clamp(0, 250)
     last_frame = now
+    if @pace == :still {
+      @scene.follow_posts(ms, @tuning)
+    } else {
+      @scene.advance(ms * @pace.rate, @picture, @tuning)
+    }
   }
+}
+
+pub fn set_pace(pace: Pace) { @pace = pace }
+
+// Puts the whale back whole. The posts and the dials stay as they are.
+pub fn start_over() {
+  @tuning.lure = none
+  @scene = Scene(@picture, @tuning)
 }
 
 pub fn retune(tuning: Tuning) { @tuning = tuning }

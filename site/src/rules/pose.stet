@@ -3,7 +3,7 @@
 // A knot is set down whole, and is only ever moved and turned. So however the route bends, its
 // crossings can't change. It's the plain body on either side that bends to meet it.
 import math { tau }
-import ../shapes/plane { Point, ease, toward }
+import ../shapes/plane { Point, ease, point, toward }
 import ./body { Body, Mark }
 import ./knot { Tie }
 import ./route { Route }
@@ -13,6 +13,9 @@ const spacing = 6.0
 
 // How much plain body on each side of a knot bends to meet it.
 const lead = 60.0
+
+// How far along the body a sharp bend is spread, to each side.
+const rounding = 39.0
 
 // The length of tail that swings.
 const tail_length = 260.0
@@ -40,7 +43,7 @@ fn swayed(spine: Spine, sway: Sway, tip: F64) -> Spine {
     mile = F64(i) * spacing
     wave = 5.0 * ease(mile / 90.0) * (tau * (mile / 230.0 - sway.seconds * 0.35)).sin()
     lash = sway.lash * 2.0 * ease((mile - tip + tail_length) / (2.0 * tail_length))
-    side = toward(spine.at(mile - 30.0), spine.at(mile + 30.0)).perpendicular()
+    side = (spine.at(mile + 70.0) - spine.at(mile - 70.0)).perpendicular() / 140.0
     spine.points[i] + side * (wave + lash)
   })
 
@@ -98,8 +101,19 @@ fn knotted_stretch(spine: Spine, seat: Seat) -> List<Mark> {
 fn plain_stretch(spine: Spine, seats: [Seat], from: F64, to: F64, drawn_in: F64) -> List<Mark> {
   List.filled_by(((to - from) / spacing).ceil().to_int_clamped(0, 10_000), i => {
     mile = from + F64(i) * spacing
-    Mark { at: bent_toward_knots(spine, seats, mile), along: mile + drawn_in }
+    reach = min(min(mile - from, to - mile), rounding)
+    Mark { at: rounded(spine, seats, mile, reach), along: mile + drawn_in }
   })
+}
+
+// The average of the places within `reach`, which takes out any kink.
+fn rounded(spine: Spine, seats: [Seat], mile: F64, reach: F64) -> Point {
+  var sum = point(0.0, 0.0)
+  for i in -3..=3 {
+    sum += bent_toward_knots(spine, seats, mile + reach * F64(i) / 3.0)
+  }
+
+  sum / 7.0
 }
 
 fn bent_toward_knots(spine: Spine, seats: [Seat], mile: F64) -> Point {
@@ -107,7 +121,7 @@ fn bent_toward_knots(spine: Spine, seats: [Seat], mile: F64) -> Point {
     from_middle = mile - seat.mile - seat.tie.span() / 2.0
     nearness = 1.0 - (from_middle.abs() - seat.tie.span() / 2.0) / lead
     if nearness > 0.0 {
-      return spine.at(mile).mix(seat.place(spine, plane.point(from_middle, 0.0)), ease(nearness))
+      return spine.at(mile).mix(seat.place(spine, point(from_middle, 0.0)), ease(nearness))
     }
   }
 

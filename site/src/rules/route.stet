@@ -6,8 +6,8 @@ import ../shapes/plane { Point, angle_of, distance, heading, toward }
 import ./ground
 import ./posts { Posts }
 
-// How far the middle of the body passes from the middle of a post.
-const clearance = posts.radius + 10.0
+// How far the route passes from the middle of a post. The body cuts the corner a little.
+const clearance = posts.radius + 17.0
 
 const coil_radius = 168.0
 const coil_quarters = 8
@@ -45,7 +45,7 @@ fn round_post(from: Point, post: Point, to: Point) -> Stop {
 }
 
 fn coil_stops(last_post: Point, rosette: Point) -> List<Stop> {
-  middle = ground.seabed.inset(coil_radius + 40.0).nearest(rosette)
+  middle = ground.seabed.inset(coil_radius + 75.0).nearest(rosette)
   entry = angle_of(last_post - middle) - 1.3
   List.filled_by(coil_quarters, quarter => {
     angle = entry - F64(quarter) * pi / 2.0

@@ -9,6 +9,7 @@ import ./pose { Sway, pose }
 import ./route { Route }
 import ./tile { Spot }
 import ./tuning { Tuning }
+import ./ground
 
 // The longest time that's simulated in one go.
 const step_ms = 20
@@ -57,10 +58,16 @@ pub fn Scene.advance(edit self, ms: Size, picture: Picture, tuning: Tuning) {
   @step(u8(ms % step_ms), picture, tuning)
 }
 
+// Lets the body catch up with the posts, without running the engine.
+pub fn Scene.follow_posts(edit self, ms: Size, tuning: Tuning) {
+  mouth = if @engine.ledger.picture.is_empty() { ground.resting_place } else { @site }
+  goal = Route(mouth, tuning.posts, @floor.focus(tuning.posts.swing().aim))
+  @route.approach(goal, F64(ms) / 1000.0)
+}
+
 fn Scene.step(edit self, ms: u8, picture: Picture, tuning: Tuning) {
   @now_ms += ms
-  goal = Route(@site, tuning.posts, @floor.focus(tuning.posts.swing().aim))
-  @route.approach(goal, F64(ms) / 1000.0)
+  @follow_posts(ms, tuning)
 
   (site, left) = (@site, @engine.ledger.picture.size)
   has_grip = distance(@route.mouth(), site) < 5.0

@@ -31,6 +31,8 @@ pub fn girth(joint: Int) -> F64 {
   (8.8 + head) * (0.14 + 0.86 * min(F64(link_count - joint) / 34.0, 1.0).sqrt())
 }
 
+pub fn gloss_width(joint: Int) -> F64 { max(girth(joint) - 6.0, 0.0) * 0.3 }
+
 pub const fin_start = link_count - 36
 
 pub fn fin_width(joint: Int) -> F64 {
@@ -51,7 +53,7 @@ pub fn ribbon(body: Body, strand: Strand, overlap: F64, half_width: fn(Int) -> F
   left + right.reversed()
 }
 
-pub fn midline(body: Body, strand: Strand, overlap: F64) -> List<Point> {
+fn midline(body: Body, strand: Strand, overlap: F64) -> List<Point> {
   var points = body.joints[strand.from..=strand.to].map(joint => joint.at)
   points[0] -= body.direction_at(strand.from) * overlap
   points[strand.to - strand.from] += body.direction_at(strand.to) * overlap

@@ -17,7 +17,7 @@ path {
 .edge { fill: #24101c }
 .flank { fill: #75516f }
 .back { fill: #a9829a }
-.gloss { stroke: #dcc2cd; stroke-width: 1.7 }
+.gloss { fill: #dcc2cd }
 .pores { stroke: #f3d9d4; stroke-width: 1.8 }
 .barbels { stroke: #dcb4c6; stroke-width: 2.4 }
 .eyespots { stroke: #f8ece6; stroke-width: 4 }

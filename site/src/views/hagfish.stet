@@ -1,6 +1,6 @@
 import ../rules/body { Body }
 import ../shapes/plane { angle_of }
-import ./anatomy { Strand, girth, midline, ribbon }
+import ./anatomy { Strand, girth, ribbon }
 import ./ink
 
 pub view Hagfish(body: Body, slime: Int) {
@@ -30,7 +30,11 @@ view Flesh(body: Body, strand: Strand) {
     d={ink.polygon(ribbon(body, strand, 3.0, joint => girth(joint) * 0.66))}
     transform="translate(-0.8 -1.3)"
   />
-  <path class="gloss" d={ink.line(midline(body, strand, 6.0))} transform="translate(-1.8 -3)"/>
+  <path
+    class="gloss"
+    d={ink.polygon(ribbon(body, strand, 6.0, anatomy.gloss_width))}
+    transform="translate(-1.8 -3)"
+  />
   <path class="pores" d={ink.dots(anatomy.pores(body, strand))}/>
   if strand.from == 0 { <Head body={body}/> }
 }

@@ -1,0 +1,51 @@
+import test_tabs { becomes_true, css, open_blank_tab, wait }
+import ../reading { drawn, figures, open_page }
+
+with test_tabs
+
+test "Pause holds the work, and Hurry does a cycle of 14 seconds in a quarter of the time" {
+  tab = open_page()
+  tab.click("Pause")
+  wait(20s)
+  expect figures(tab) == [1722, 0, 96]
+  tab.click("Hurry")
+  wait(3.5s)
+  expect figures(tab) == [1698, 0, 120]
+}
+
+test "the page opens paused for someone who has asked for less motion" {
+  tab = open_blank_tab()
+  tab.set_reduced_motion(true)
+  tab.visit("/")
+  expect tab.attribute("Pause", "aria-pressed") == "true"
+}
+
+test "starting over asks first, and then takes back even the tiles that are being carried" {
+  tab = open_page()
+  expect becomes_true(10s, () => figures(tab)[1] == 24)
+  tab.click("Start over")
+  tab.click("Cancel")
+  expect figures(tab) == [1698, 24, 96]
+
+  tab.click("Start over")
+  tab.click("Mend it")
+  expect figures(tab) == [1818, 0, 0] and drawn(tab) == [1818, 0, 0]
+  wait(14s)
+  expect figures(tab) == [1794, 0, 24]
+}
+
+test "the whole whale ends up on the floor" {
+  set_time_limit(120s)
+  tab = open_page()
+  tab.click("Figure eight")
+  for (dial, notch) in [("Knot size", "4"), ("Knots", "5"), ("Slime", "10")] {
+    tab.type(dial, notch)
+  }
+
+  tab.click("Hurry")
+  expect tab.count(css(".forecast")) == 1
+  wait(50s)
+  expect tab.is_visible("The whale is gone. She was awake all along.")
+  expect figures(tab) == [0, 0, 1818] and drawn(tab) == [0, 0, 1818]
+  expect tab.count(css(".forecast")) == 0
+}
