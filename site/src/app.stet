@@ -10,7 +10,9 @@ view Page() {
     <aside class="panel">
       <header>
         <h1>"The Knot That Eats Mosaics"</h1>
-        <p>"A hagfish is taking a whale apart. Drag the posts to shape what it lays down."</p>
+        <p>
+          "A hagfish is taking a whale apart. Drag the posts to shape what it lays down, or press the whale to choose where it eats."
+        </p>
       </header>
       <Dials/>
       <Account/>

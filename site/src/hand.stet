@@ -1,6 +1,8 @@
 // What the visitor's pointer is doing on the seabed.
+import ./mosaics/whale
 import ./rules/ground
 import ./rules/posts { Post }
+import ./shapes/curve
 import ./shapes/plane { Point, distance, point }
 import ./world
 
@@ -31,7 +33,11 @@ pub fn press(event: PointerEvent) {
   at = place_of(event)
   reach = if event.touch { finger_reach } else { mouse_reach }
   places = world.tuning.posts.places
-  post = places.find_where(place => distance(place, at) <= reach) else return
+  post = places.find_where(place => distance(place, at) <= reach) else {
+    if curve.encloses(whale.outline, at) { world.lure_to(at) }
+    return
+  }
+
   if not is_holding(post) {
     @grips.push(Grip { pointer: event.id, post, offset: places[post] - at })
   }

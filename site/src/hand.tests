@@ -1,6 +1,5 @@
 import test_tabs { BrowserTab, css, wait }
 import ./reading { drawn_body, each_match, open_page, pieces, tiles_in }
-import ./shapes/curve
 
 with test_tabs
 
@@ -101,4 +100,16 @@ test "the eyes under the whale follow the pointer" {
   expect places(tab, selector: ".iris")[0].x < -15.0
   tab.point_at(water(), 1100.0, 200.0)
   expect places(tab, selector: ".iris")[0].x > 15.0
+}
+
+test "a press on the whale lures the hagfish there, and a press on the floor doesn't" {
+  tab = open_page()
+  drag(tab, (1000.0, 800.0), (1000.0, 800.0))
+  expect tab.count(css(".lure")) == 0
+
+  drag(tab, (850.0, 260.0), (850.0, 260.0))
+  expect tab.count(css(".lure")) == 1
+  expect tiles_in(tab, ".in-picture").any(tile => distance(tile, point(850.0, 260.0)) < 12.0)
+  wait(6s)
+  expect not tiles_in(tab, ".in-picture").any(tile => distance(tile, point(850.0, 260.0)) < 12.0)
 }

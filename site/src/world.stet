@@ -75,3 +75,5 @@ pub fn start_over() {
 pub fn retune(tuning: Tuning) { @tuning = tuning }
 
 pub fn move_post(post: Post, to: Point) { @tuning.posts.move(post, to) }
+
+pub fn lure_to(place: Point) { @tuning.lure = place }

@@ -28,6 +28,8 @@
   pointer-events: none;
 }
 
+.lure { fill: var(--slime); stroke: #b9f5e455; stroke-width: 16 }
+
 .forecast,
 .promised {
   stroke-width: 3.5;

@@ -1,4 +1,4 @@
-// The posts, and the marks on the floor that show what they'll make the tail do.
+// The posts, the lure, and the marks on the floor that show what the tail will lay.
 import ../hand
 import ../rules/posts { Post, Swing }
 import ../shapes/plane { point }
@@ -73,4 +73,10 @@ pub view Forecast() {
     d={ink.dots(@floor.forecast(world.pattern).map(spot => spot.at))}
   />
   <path class="promised" d={ink.dots(@floor.promised().map(spot => spot.at))}/>
+}
+
+pub view Lure() {
+  if world.tuning.lure is some(at) and not world.is_finished {
+    <circle class="lure" cx={at.x} cy={at.y} r="9"/>
+  }
 }

@@ -30,6 +30,7 @@ pub view Stage() {
       on.pointerleave={hand.leave()}
     >
       <cargo.Loosened/>
+      <moorings.Lure/>
       <moorings.Stumps/>
       <Hagfish body={world.body} slime={world.tuning.slime}/>
       <cargo.Carried/>
