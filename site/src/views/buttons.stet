@@ -1,6 +1,8 @@
+import browser
 import icons { Icon }
 import widgets/dialog
 import ../world { Pace }
+import ./keepsake
 
 action start_over() {
   skip if running
@@ -9,6 +11,10 @@ action start_over() {
   if await dialog.confirm("Mend the whale?", detail: detail, accept: "Mend it") {
     world.start_over()
   }
+}
+
+fn save_picture() {
+  Files.download(File([keepsake.svg_file()], "hagfish-mosaic.svg"))
 }
 
 pub view Buttons() {
@@ -20,6 +26,9 @@ pub view Buttons() {
         </button>
       }
     </div>
+    <button class="ghost small" on.click={save_picture()}>
+      <Icon name={icons.download}/>"Save picture"
+    </button>
     <button class="ghost small" on.click={start_over()}>
       <Icon name={icons.rotate_ccw}/>"Start over"
     </button>

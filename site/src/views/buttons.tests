@@ -49,3 +49,18 @@ test "the whole whale ends up on the floor" {
   expect figures(tab) == [0, 0, 1818] and drawn(tab) == [0, 0, 1818]
   expect tab.count(css(".forecast")) == 0
 }
+
+// How many tiles a saved picture has in one of its groups.
+fn tiles_saved(file: Str, group: Str) -> Int {
+  line = file.lines().first_where(line => line.starts_with("<g id=\"{group}\">")) else ""
+  line.bytes.count(byte => byte == 'Z')
+}
+
+test "a saved picture has the tiles of the whale and of the floor" {
+  tab = open_page()
+  wait(15s)
+  tab.click("Save picture")
+  [file] = tab.downloads() else panic("there should be one download")
+  expect file.name == "hagfish-mosaic.svg"
+  expect tiles_saved(file.text(), "whale") == 1698 and tiles_saved(file.text(), "floor") == 120
+}

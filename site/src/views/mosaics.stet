@@ -7,10 +7,13 @@ import ../world
 import ./ink { Patch }
 import ./tiles { Tiles }
 
+pub const dark_mortar: Literal = "#070d14"
+pub const warm_mortar: Literal = "#24130f"
+
 pub view Seabed() { <Tiles patches={ink.at_home(seabed.lay())}/> }
 
 pub view Face() {
-  <path d={ink.polygon(face.window)} fill="#24130f"/>
+  <path d={ink.polygon(face.window)} fill={warm_mortar}/>
   <Tiles patches={ink.at_home(face.lay())}/>
 }
 
@@ -24,7 +27,7 @@ pub view Irises() {
   <g clip-path="url(#sockets)">
     for i, eye in face.eyes key i {
       <g class="iris" transform="translate({ink.pair(eye - face.eyes[0] + @glance)})">
-        <circle cx={face.eyes[0].x} cy={face.eyes[0].y} r={face.iris_radius} fill="#0b0a0e"/>
+        <circle cx={face.eyes[0].x} cy={face.eyes[0].y} r={face.iris_radius} fill={dark_mortar}/>
         <Tiles patches={@iris}/>
       </g>
     }
@@ -37,7 +40,7 @@ pub view Whale() {
 
   <path
     d={ink.dots(@tiles.map(tile => tile.home.at))}
-    stroke="#070d14"
+    stroke={dark_mortar}
     stroke-width={2.0 * whale.mortar_reach}
     stroke-linecap="round"
   />
@@ -57,7 +60,7 @@ view Batch(from: Int, to: Int) {
   <Tiles class="settled" patches={settled_patches(from, to)}/>
 }
 
-fn settled_patches(from: Int, to: Int) -> List<Patch> {
+pub fn settled_patches(from: Int, to: Int) -> List<Patch> {
   var patches = List<Patch>()
   for i in from..to {
     ink.add_tile(edit patches, world.picture.tiles[world.ledger.floor[i]], world.throws[i].to)
