@@ -87,3 +87,19 @@ main {
 
 .buttons .segmented { display: flex; grid-column: 1 / -1; width: 100% }
 .buttons .segmented button { flex: 1 }
+
+/* On a tall screen the panel goes underneath, and the seabed stays in view while it scrolls. */
+@media (max-aspect-ratio: 1) {
+  main { display: block; height: auto; min-height: 100dvh }
+
+  .tank {
+    position: sticky;
+    top: 0;
+    z-index: 2;
+    height: min(100vw * 940 / 1200, 60dvh);
+    background: var(--deep);
+  }
+
+  .panel { max-width: 30rem; margin: 0 auto; overflow-y: visible }
+  .panel h1 { font-size: 1.55rem }
+}

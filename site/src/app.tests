@@ -1,5 +1,8 @@
-import test_tabs { becomes_true, css, wait }
-import ./reading { drawn, figures, open_page }
+import test_tabs { BrowserTab, becomes_true, css, wait }
+import ./reading { drawn, drawn_body, each_match, figures, open_page, pieces }
+import ./rules/body { Mark }
+import ./rules/crossings { gauss_code, simple_code }
+import ./shapes/plane { distance }
 
 with test_tabs
 
@@ -24,4 +27,55 @@ test "the caption follows the strokes" {
   expect figures(tab)[1] == 0
   expect becomes_true(5s, () => tab.is_visible("A knot wipes the catch down to the tip."))
   expect figures(tab)[1] == 24
+}
+
+// The body's joints, each with the turn at which the page paints the link that leads to it.
+fn painted_body(tab: BrowserTab) -> List<Mark> {
+  var joints = drawn_body(tab).map(at => Mark { at })
+  for turn, flank in each_match(tab, ".stage .hagfish > .flank") {
+    edge = pieces(tab.attribute(css(flank), "d") else "")[0]
+    for i in 1..edge.size / 2 {
+      middle = edge[i].mix(edge[edge.size - 1 - i], 0.5)
+      before = edge[i - 1].mix(edge[edge.size - i], 0.5)
+      for j in 1..joints.size {
+        if distance(joints[j].at, middle) < 1.2 and distance(joints[j - 1].at, before) < 1.2 {
+          joints[j].height = F64(turn)
+        }
+      }
+    }
+  }
+
+  joints
+}
+
+test "a knot is painted with its overs and unders while everything is changed around it" {
+  tab = open_page()
+  tab.type("Knots", "1")
+  wait(1.5s)
+  tab.click("Figure eight")
+  tab.type("Knot size", "1")
+  tab.type("Slime", "1")
+  tab.focus(css(".post", text: "70% deep"))
+  for _ in 0..12 {
+    tab.press("right")
+    wait(250ms)
+    expect gauss_code(painted_body(tab)) == simple_code
+  }
+}
+
+test "the seabed and the controls fit the screen" {
+  (width, height) = each((1280, 800), (390, 800), (800, 390))
+  tab = open_page()
+  tab.resize(width, height)
+  stage = tab.bounding_box(css(".stage"))
+  expect stage.width >= 390.0 and stage.y + stage.height <= F64(height)
+  expect not stage.overlaps(tab.bounding_box(css(".dials")))
+  expect not tab.overflows_horizontally(css("html, .panel"))
+}
+
+test "no tile goes missing when things are pressed at random" {
+  set_time_limit(120s)
+  tab = open_page()
+  tab.run_random_steps(30)
+  expect drawn(tab).sum() == 1818
 }
