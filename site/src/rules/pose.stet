@@ -1,9 +1,9 @@
 // Splices knots into a route, to make the track that the body is laid on.
 //
 // A knot is set down whole, and is only ever moved and turned. So however the route bends, its
-// crossings can't change. It's the plain body on either side that bends to meet it.
+// crossings can't change. It's the body on either side of them that bends to meet it.
 import math { tau }
-import ../shapes/plane { Point, ease, point, toward }
+import ../shapes/plane { Point, angle_of, ease, heading, point }
 import ./body { Body, Mark }
 import ./knot { Tie }
 import ./route { Route }
@@ -15,7 +15,10 @@ const spacing = 6.0
 const lead = 60.0
 
 // How far along the body a sharp bend is spread, to each side.
-const rounding = 39.0
+const rounding = 50.0
+
+// Each end of a knot has at least this much body before its first crossing.
+const stub = 24.0
 
 // The length of tail that swings.
 const tail_length = 260.0
@@ -27,7 +30,7 @@ pub data Sway { seconds: F64 = 0.0, lash: F64 = 0.0 }
 pub fn pose(route: Route, knots: [Knot], sway: Sway) -> Body {
   (seats, tip) = seat_knots(knots)
   spine = swayed(Spine { points: route.points(spacing) }, sway, tip)
-  Body.lay(from_head(splice(spine, seats, tip)))
+  Body.lay(from_head(rounded(splice(spine, seats, tip), seats)))
 }
 
 // A curve whose points are `spacing` apart, and which runs straight on past both of its ends.
@@ -72,8 +75,9 @@ fn seat_knots(knots: [Knot]) -> (List<Seat>, F64) {
 
 // Takes a point that's measured from the knot's middle to its place on the seabed.
 fn Seat.place(self, spine: Spine, offset: Point) -> Point {
-  way = toward(spine.at(@mile), spine.at(@mile + @tie.span()))
-  spine.at(@mile + @tie.span() / 2.0) + offset.rotate(way)
+  (from, to) = (spine.at(@mile), spine.at(@mile + @tie.span()))
+  middle = spine.at(@mile + @tie.span() / 2.0).mix(from.mix(to, 0.5), 0.2)
+  middle + offset.rotate(heading(angle_of(to - from)))
 }
 
 fn splice(spine: Spine, seats: [Seat], tip: F64) -> List<Mark> {
@@ -101,39 +105,62 @@ fn knotted_stretch(spine: Spine, seat: Seat) -> List<Mark> {
 fn plain_stretch(spine: Spine, seats: [Seat], from: F64, to: F64, drawn_in: F64) -> List<Mark> {
   List.filled_by(((to - from) / spacing).ceil().to_int_clamped(0, 10_000), i => {
     mile = from + F64(i) * spacing
-    reach = min(min(mile - from, to - mile), rounding)
-    Mark { at: rounded(spine, seats, mile, reach), along: mile + drawn_in }
+    Mark { at: bent_toward_knots(spine, seats, mile), along: mile + drawn_in }
   })
 }
 
-// The average of the places within `reach`, which takes out any kink.
-fn rounded(spine: Spine, seats: [Seat], mile: F64, reach: F64) -> Point {
-  var sum = point(0.0, 0.0)
-  for i in -3..=3 {
-    sum += bent_toward_knots(spine, seats, mile + reach * F64(i) / 3.0)
+fn bent_toward_knots(spine: Spine, seats: [Seat], mile: F64) -> Point {
+  var at = spine.at(mile)
+  for seat in seats {
+    middle = seat.mile + seat.tie.span() / 2.0
+    end = if mile < middle { seat.mile } else { seat.mile + seat.tie.span() }
+    nearness = 1.0 - (mile - end).abs() / lead
+    if nearness <= 0.0 { continue }
+    at += (seat.place(spine, point(end - middle, 0.0)) - spine.at(end)) * ease(nearness)
   }
 
-  sum / 7.0
+  at
 }
 
-fn bent_toward_knots(spine: Spine, seats: [Seat], mile: F64) -> Point {
-  for seat in seats {
-    from_middle = mile - seat.mile - seat.tie.span() / 2.0
-    nearness = 1.0 - (from_middle.abs() - seat.tie.span() / 2.0) / lead
-    if nearness > 0.0 {
-      return spine.at(mile).mix(seat.place(spine, point(from_middle, 0.0)), ease(nearness))
+// Takes the kinks out of a track, by averaging each point with those around it. That fades away
+// toward the head, and toward the crossings of each knot, which are left just as they are.
+fn rounded(track: [Mark], seats: [Seat]) -> List<Mark> {
+  track.map(mark => {
+    var leeway = mark.along / 2.0
+    for seat in seats {
+      leeway = min(leeway, seat.distance_from_crossings(mark.along))
     }
-  }
 
-  spine.at(mile)
+    if leeway <= 0.0 { return mark }
+    shift = average_near(track, mark.along, min(2.0 * leeway, rounding)) - mark.at
+
+    // On a hairpin, the whole shift would drag a knot's end back across one of its loops.
+    Mark { ..mark, at: mark.at + shift.normalize_or_zero() * min(shift.length(), leeway / 2.0) }
+  })
+}
+
+fn Seat.distance_from_crossings(self, along: F64) -> F64 {
+  half = F64(@tie.length()) / 2.0
+  (along - @along - half).abs() - half + stub
+}
+
+fn average_near(track: [Mark], along: F64, reach: F64) -> Point {
+  var sum = point(0.0, 0.0)
+  for i in -4..=4 { sum += mark_at(track, along + reach * F64(i) / 4.0).at }
+
+  sum / 9.0
+}
+
+fn mark_at(track: [Mark], along: F64) -> Mark {
+  next = track.partition_point(mark => mark.along <= along).clamp(1, track.size - 1)
+  (before, after) = (track[next - 1], track[next])
+  at = before.at.mix(after.at, (along - before.along) / (after.along - before.along))
+  Mark { at, height: after.height, along }
 }
 
 // Cuts off whatever has slid past the head, which may leave the head partway through a knot.
 fn from_head(track: [Mark]) -> List<Mark> {
-  first = track.find_where(mark => mark.along > 0.0) else panic("a track covers the body")
-  (before, after) = (track[first - 1], track[first])
-  at = before.at.mix(after.at, -before.along / (after.along - before.along))
-  var kept: List<Mark> = [Mark { at, height: after.height }]
-  kept.extend(track[first..])
+  var kept = track.filter(mark => mark.along > 0.0)
+  kept.insert(0, mark_at(track, 0.0))
   kept
 }

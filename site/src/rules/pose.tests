@@ -1,7 +1,7 @@
 import ../shapes/plane { distance, point }
 import ./crossings { eight_code, gauss_code, simple_code }
 import ./knot { Kind }
-import ./posts { Post, Posts }
+import ./posts { Post, Posts, posts_at }
 
 const mouth = point(500.0, 200.0)
 
@@ -61,4 +61,17 @@ fn jumps(tie: Tie, from: Int, to: Int) -> Bool {
 test "a knot slides on at one end and off at the other without a jump" {
   tie = Tie { kind: each(Kind.simple, Kind.figure_eight), girth: :vast }
   for start in -700..1760 by 4 { expect not jumps(tie, start * fine, (start + 4) * fine) }
+}
+
+test "a knot keeps its overs and unders round a hairpin that's turning inside out" {
+  tie = Tie { kind: each(Kind.simple, Kind.figure_eight), girth: :snug }
+  var route = route_round(posts_at(point(300.0, 590.0), point(900.0, 600.0), point(460.0, 610.0)))
+  flipped = route_round(posts_at(point(300.0, 610.0), point(900.0, 600.0), point(460.0, 590.0)))
+  for _ in 0..8 {
+    route.approach(flipped, 0.017)
+    for start in 800..1100 by 6 {
+      knot = Knot { tie, start: start * fine }
+      expect code_of(pose(route, [knot], Sway {}), knot) == code_for(tie.kind)
+    }
+  }
 }

@@ -1,6 +1,6 @@
 // The three posts that the body winds around, and how they bend the tail's swing.
 import math { pi }
-import ../shapes/plane { Point, distance, point, toward }
+import ../shapes/plane { Area, Point, distance, point, toward }
 import ./ground
 
 pub const count = 3
@@ -9,11 +9,14 @@ pub const radius = 19.0
 // Posts stay this far apart, which leaves a knot room to pass between them.
 pub const least_gap = 150.0
 
+// Posts keep far enough from the seabed's edges that a knot can go round them in plain sight.
+const yard = Area { left: 125.0, top: 419.0, right: 1075.0, bottom: 815.0 }
+
 pub type Post = Int where 0 <= it < count
 
 pub type Posts { pub readonly places: List<Point> }
   claim @places.size == count
-  claim every place in @places { ground.floor.holds(place) }
+  claim every place in @places { yard.holds(place) }
 
 pub fn Posts.new() -> Posts {
   Posts { places: [point(370.0, 455.0), point(580.0, 500.0), point(520.0, 665.0)] }
@@ -22,12 +25,12 @@ pub fn Posts.new() -> Posts {
 // Moves a post as near to `to` as it can go. It slides round a post that's in its way, and stays
 // where it is if that would wedge it against another or push it off the floor.
 pub fn Posts.move(edit self, post: Post, to: Point) {
-  var place = ground.floor.inset(radius).nearest(to)
+  var place = yard.nearest(to)
   if @crowding(post, place) is some(other) {
     place = other + toward(other, place) * (least_gap + 0.01)
   }
 
-  if ground.floor.holds(place) and @crowding(post, place) is none { @places[post] = place }
+  if yard.holds(place) and @crowding(post, place) is none { @places[post] = place }
 }
 
 fn Posts.crowding(self, post: Post, place: Point) -> Point? {
