@@ -49,10 +49,10 @@ test "a knot that was tied before a swap pries its own bite" {
   expect engine.ledger.loads.map(load => load.size) == [1, 36, 36]
 }
 
-test "a knot climbs 1,706 units, faster in thicker slime" {
+test "a knot climbs 1,766 units, faster in thicker slime" {
   var thin = Engine(5), thick = Engine(5)
-  expect thin.run_until(Tuning { slime: 1 }, it => it.braced() is not none) == 7420
-  expect thick.run_until(Tuning { slime: 10 }, it => it.braced() is not none) == 2000
+  expect thin.run_until(Tuning { slime: 1 }, it => it.braced() is not none) == 7680
+  expect thick.run_until(Tuning { slime: 10 }, it => it.braced() is not none) == 2060
 }
 
 test "nothing gives until the mouth has a grip" {

@@ -3,7 +3,7 @@ import ../reading { drawn, figures, open_page }
 
 with test_tabs
 
-test "Pause holds the work, and Hurry does a cycle of 14 seconds in a quarter of the time" {
+test "Pause holds the work, and Hurry does the work of 14 seconds in a quarter of the time" {
   tab = open_page()
   tab.click("Pause")
   wait(20s)

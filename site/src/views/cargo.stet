@@ -1,5 +1,6 @@
 // The tiles that are on the move: being worked loose, riding in slime, or drifting to the floor.
 import math { pi }
+import ../rules/body
 import ../rules/engine
 import ../rules/tile { Spot }
 import ../rules/train { fine }
@@ -36,7 +37,8 @@ fn collar_middle(load: Int) -> Point {
     along = max(along, F64(knot.end() + engine.collar_lead) / F64(fine))
   }
 
-  world.body.point_at(along)
+  // A body that cuts its track's corners reaches further along it, and so must a collar.
+  world.body.point_at(along * max(world.body.joints[body.link_count].along / F64(body.length), 1.0))
 }
 
 fn carried_patches(load: Int, middle: Point) -> List<Patch> {

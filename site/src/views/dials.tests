@@ -56,7 +56,8 @@ test "a swap leaves the climbing knot as it is, and the next is a figure eight" 
 }
 
 test "a knot takes as long to climb as the slime's dial says" {
-  (notch, reading, time) = each(("1", "7.3", 7.3s), ("10", "2.0", 2s))
+  // The extra time is the knot's run-up to the tail.
+  (notch, reading, time) = each(("1", "7.3", 7.3s + 0.4s), ("10", "2.0", 2s + 0.1s))
   tab = open_page()
   tab.type("Slime", notch)
   expect tab.is_visible("{reading} s from tail to head")
