@@ -89,7 +89,7 @@ main {
 .buttons .segmented button { flex: 1 }
 
 /* On a tall screen the panel goes underneath, and the seabed stays in view while it scrolls. */
-@media (max-aspect-ratio: 1) {
+@media (max-width: 600px), (max-width: 900px) and (min-height: 700px) {
   main { display: block; height: auto; min-height: 100dvh }
 
   .tank {

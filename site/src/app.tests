@@ -1,5 +1,5 @@
 import test_tabs { BrowserTab, becomes_true, css, wait }
-import ./reading { drawn, drawn_body, each_match, figures, open_page, pieces }
+import ./reading { drawn, drawn_body, each_match, figures, open_page, pieces, tiles_in }
 import ./rules/body { Mark }
 import ./rules/crossings { gauss_code, simple_code }
 import ./shapes/plane { distance }
@@ -78,4 +78,18 @@ test "no tile goes missing when things are pressed at random" {
   tab = open_page()
   tab.run_random_steps(30)
   expect drawn(tab).sum() == 1818
+}
+
+test "carried tiles ride on the body, and move toward the tail as they're wiped" {
+  tab = open_page()
+  tab.type("Knots", "1")
+  expect becomes_true(10s, () => tab.is_visible("A knot wipes the catch down to the tip."))
+  var last_joint = 0
+  for _ in 0..3 {
+    wait(1s)
+    tiles = tiles_in(tab, ".carried")
+    joint = drawn_body(tab).find_last_where(at => tiles.all(tile => distance(tile, at) < 26.0))
+    expect tiles.size == 12 and (joint else 0) > last_joint + 40
+    last_joint = joint else 0
+  }
 }

@@ -56,6 +56,8 @@ pub fn Engine.step(
 ) {
   claim @ledger.total == old @ledger.total
 
+  claim (old @ledger.floor) == @ledger.floor[..old @ledger.floor.size]
+
   // Whatever the tuning says now, a knot that's on the body is still the same knot afterward.
   claim every i, knot in old @train.knots {
     knot.is_off() or (i < @train.knots.size and @train.knots[i].tie == knot.tie)

@@ -1,6 +1,8 @@
 import math { tau }
 import ../shapes/plane { angle_of, heading, point }
+import ./knot { Tie }
 import ./posts { Swing }
+import ./tuning { Tuning }
 
 const aim = point(600.0, 650.0)
 
@@ -84,4 +86,14 @@ test "a nudge to the aim keeps the rosette, and a big move begins another" {
   _ = floor.settle(:gold, pattern_of(5, 50))
   expect floor.rosette_for(point(640.0, 650.0)).middle == aim
   expect floor.settle(:lapis, pattern_of(5, 50, at: point(250.0, 600.0))).at == point(250.0, 600.0)
+}
+
+test "thicker slime spreads the rings, and a figure eight lays its tiles as diamonds" {
+  plain = Floor().forecast(Tuning { slime: 1 }.pattern())
+  slimy = Floor().forecast(Tuning { slime: 10 }.pattern())
+  eights = Floor().forecast(Tuning { tie: Tie { kind: :figure_eight, girth: :snug } }.pattern())
+  middle = Tuning {}.pattern().swing.aim
+  expect distance(slimy[slimy.size - 1].at, middle)
+    > distance(plain[plain.size - 1].at, middle) + 15.0
+  expect eights[0].angle - plain[0].angle == tau / 8.0
 }

@@ -53,40 +53,48 @@ pub fn Scene.new(picture: Picture, tuning: Tuning) -> Scene {
 }
 
 pub fn Scene.advance(edit self, ms: Size, picture: Picture, tuning: Tuning) {
-  for _ in 0..ms / step_ms { @step(step_ms, picture, tuning) }
-
-  @step(u8(ms % step_ms), picture, tuning)
+  // Finding this can mean searching the floor, so it isn't done for each step.
+  rosette = @floor.focus(tuning.posts.swing().aim)
+  for done in 0..ms by step_ms {
+    slice = u8(min(ms - done, step_ms))
+    @steer(slice, tuning, rosette)
+    @step(slice, picture, tuning)
+  }
 }
 
 // Lets the body catch up with the posts, without running the engine.
 pub fn Scene.follow_posts(edit self, ms: Size, tuning: Tuning) {
+  @steer(ms, tuning, @floor.focus(tuning.posts.swing().aim))
+}
+
+fn Scene.steer(edit self, ms: Size, tuning: Tuning, rosette: Point) {
   mouth = if @engine.ledger.picture.is_empty() { ground.resting_place } else { @site }
-  goal = Route(mouth, tuning.posts, @floor.focus(tuning.posts.swing().aim))
-  @route.approach(goal, F64(ms) / 1000.0)
+  @route.approach(Route(mouth, tuning.posts, rosette), F64(ms) / 1000.0)
 }
 
 fn Scene.step(edit self, ms: u8, picture: Picture, tuning: Tuning) {
   @now_ms += ms
-  @follow_posts(ms, tuning)
-
-  (site, left) = (@site, @engine.ledger.picture.size)
-  has_grip = distance(@route.mouth(), site) < 5.0
-  @engine.step(ms, tuning, has_grip, (tiles, bite) => picture.cluster(tiles, site, bite))
-  flicked = @engine.ledger.floor[@throws.size..]
-  if not flicked.is_empty() {
-    tip = pose(@route, @engine.train.knots, sway(@now_ms, tuning, @throws)).tip()
-    for rank, tile in flicked {
-      to = @floor.settle(picture.tiles[tile].stone, tuning.pattern())
-      lands_ms = max(@now_ms + drift_ms, (@throws.last()?.lands_ms else 0) + patter_ms)
-      @throws.push(Throw { from: tip, rank, to, thrown_ms: @now_ms, lands_ms })
-    }
-  }
-
+  left = @engine.ledger.picture.size
+  @run_engine(ms, picture, tuning)
   has_pried = @engine.ledger.picture.size < left
   if has_pried { @pried_ms = @now_ms }
   if has_pried or @lure != tuning.lure {
     @lure = tuning.lure
-    @site = picture.next_site(@engine.ledger.picture, site, @lure)
+    @site = picture.next_site(@engine.ledger.picture, @site, @lure)
+  }
+}
+
+fn Scene.run_engine(edit self, ms: u8, picture: Picture, tuning: Tuning) {
+  site = @site
+  has_grip = distance(@route.mouth(), site) < 5.0
+  @engine.step(ms, tuning, has_grip, (tiles, bite) => picture.cluster(tiles, site, bite))
+  flicked = @engine.ledger.floor[@throws.size..]
+  if flicked.is_empty() { return }
+  tip = pose(@route, @engine.train.knots, sway(@now_ms, tuning, @throws)).tip()
+  for rank, tile in flicked {
+    to = @floor.settle(picture.tiles[tile].stone, tuning.pattern())
+    lands_ms = max(@now_ms + drift_ms, (@throws.last()?.lands_ms else 0) + patter_ms)
+    @throws.push(Throw { from: tip, rank, to, thrown_ms: @now_ms, lands_ms })
   }
 }
 

@@ -14,7 +14,7 @@ action start_over() {
 }
 
 fn save_picture() {
-  Files.download(File([keepsake.svg_file()], "hagfish-mosaic.svg"))
+  Files.download(File([keepsake.svg_file()], "hagfish-mosaic.svg", type: "image/svg+xml"))
 }
 
 pub view Buttons() {

@@ -64,5 +64,5 @@ legend {
   font-size: 0.875rem;
 }
 
-.dial small { grid-area: 1 / 2 }
+.dial small { grid-area: 1 / 2; justify-self: end }
 .dial input { grid-column: 1 / -1; width: 100%; accent-color: var(--gold) }

@@ -28,6 +28,8 @@
   pointer-events: none;
 }
 
+.post.idle text { opacity: 0; transition: opacity 2s }
+
 .lure { fill: var(--slime); stroke: #b9f5e455; stroke-width: 16 }
 
 .forecast,

@@ -28,6 +28,7 @@ pub view Handles() {
   for post, at in world.tuning.posts.places key post {
     <g
       class="post"
+      class.idle={world.is_finished}
       class.held={hand.is_holding(post)}
       transform="translate({ink.pair(at)})"
       tabindex="0"
