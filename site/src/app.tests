@@ -1,5 +1,7 @@
 import test_tabs { BrowserTab, becomes_true, css, wait }
-import ./reading { drawn, drawn_body, each_match, figures, open_page, pieces, tiles_in }
+import ./reading {
+  colors_drawn, drawn, drawn_body, each_match, figures, open_page, pieces, tiles_in,
+}
 import ./rules/body { Mark }
 import ./rules/crossings { gauss_code, simple_code }
 import ./shapes/plane { distance }
@@ -18,6 +20,24 @@ test "through a whole cycle, each tile is drawn once, and where the panel says t
 
   // Two stout simple knots take twelve tiles each.
   expect figures(tab) == [before[0] - 24, 0, before[2] + 24]
+}
+
+test "tiles keep their colors all the way to the floor" {
+  tab = open_page()
+  colors = colors_drawn(tab)
+  expect colors.size == 12
+  for _ in 0..4 {
+    wait(4.25s)
+    expect colors_drawn(tab) == colors
+  }
+}
+
+test "the bar is shared out as the figures are" {
+  tab = open_page()
+  wait(8s)
+  for (place, tiles) in [("picture", 1698), ("animal", 24), ("floor", 96)] {
+    expect tab.attribute(css(".shares .{place}"), "style") == "flex-grow: {tiles};"
+  }
 }
 
 test "the caption follows the strokes" {

@@ -34,7 +34,9 @@ test "a post follows a drag from where it was taken, and stays where it's let go
 }
 
 test "the body follows a dragged post, and is as long as ever on the way" {
+  pace = each("Run", "Pause")
   tab = open_page()
+  tab.click(pace)
   drag(tab, (370.0, 455.0), (200.0, 600.0))
   for _ in 0..4 {
     wait(250ms)

@@ -69,3 +69,16 @@ pub fn drawn(tab: BrowserTab) -> List<Int> {
 pub fn drawn_body(tab: BrowserTab) -> List<Point> {
   pieces(tab.attribute(css(".stage .hagfish .slime"), "d") else "")[0]
 }
+
+// How many tiles of each color are drawn, wherever they are.
+pub fn colors_drawn(tab: BrowserTab) -> Map<Text, Int> {
+  var counts = Map<Text, Int>()
+  for group in [".in-picture", ".carried", ".drifting", ".settled"] {
+    for path in each_match(tab, group).flat_map(parent => each_match(tab, "{parent} > path")) {
+      tiles = pieces(tab.attribute(css(path), "d") else "").size
+      counts.get_or_insert(tab.attribute(css(path), "fill") else "", 0) += tiles
+    }
+  }
+
+  counts
+}
