@@ -2,7 +2,7 @@
 // post, and then in a coil about the rosette that it's laying. The coil takes up any slack.
 import math { pi }
 import ../shapes/curve
-import ../shapes/plane { Point, angle_of, distance, heading, toward }
+import ../shapes/plane { Point, angle_of, distance, heading, toward, turn_between }
 import ./ground
 import ./posts { Posts }
 
@@ -16,20 +16,25 @@ const coil_quarters = 8
 data Stop { at: Point, way: Point }
 Stop is vector
 
-pub type Route { stops: List<Stop> }
+// The route joins the coil at the angle `entry` from its middle. A coil is only ever moved and
+// turned, since if its stops each went their own way, it could shrink until the body didn't fit.
+data Coil { middle: Point, entry: F64 }
+
+// There's a stop for the mouth, and one for each post.
+pub type Route { stops: List<Stop>, coil: Coil }
 
 pub fn Route.new(mouth: Point, winding: Posts, rosette: Point) -> Route {
-  coil = coil_stops(winding.places[posts.count - 1], rosette)
+  coil = coil_round(winding.places[posts.count - 1], rosette)
   var corners: List<Point> = [mouth]
   corners.extend(winding.places)
-  corners.push(coil[0].at)
+  corners.push(coil.stop(0).at)
 
   var stops: List<Stop> = [Stop { at: mouth, way: neck_way(mouth, corners[1]) }]
   for i in 1..=posts.count {
     stops.push(round_post(corners[i - 1], corners[i], corners[i + 1]))
   }
 
-  Route { stops: stops + coil }
+  Route { stops, coil }
 }
 
 // The neck leaves the picture downward, so that it hides as little of it as it can.
@@ -44,31 +49,38 @@ fn round_post(from: Point, post: Point, to: Point) -> Stop {
   Stop { at: post + way.perpendicular() * (side * clearance), way }
 }
 
-fn coil_stops(last_post: Point, rosette: Point) -> List<Stop> {
+fn coil_round(last_post: Point, rosette: Point) -> Coil {
   middle = ground.seabed.inset(coil_radius + 75.0).nearest(rosette)
-  entry = angle_of(last_post - middle) - 1.3
-  List.filled_by(coil_quarters, quarter => {
-    angle = entry - F64(quarter) * pi / 2.0
-    radius = coil_radius - 1.8 * F64(quarter * quarter)
-    Stop { at: middle + heading(angle) * radius, way: heading(angle - pi / 2.0) }
-  })
+  Coil { middle, entry: angle_of(last_post - middle) - 1.3 }
+}
+
+fn Coil.stop(self, quarter: Int) -> Stop {
+  angle = @entry - F64(quarter) * pi / 2.0
+  radius = coil_radius - 1.8 * F64(quarter * quarter)
+  Stop { at: @middle + heading(angle) * radius, way: heading(angle - pi / 2.0) }
 }
 
 // Drifts toward another route, so that the body follows a change and never jumps. It keeps up
 // closely with a post that's being dragged, while the head and the coil take their time.
 pub fn Route.approach(edit self, goal: Route, seconds: F64) {
   for i, stop in goal.stops {
-    rate = if i == 0 { 3.0 } else if i <= posts.count { 12.0 } else { 1.5 }
-    @stops[i] += (stop - @stops[i]) * (1.0 - (-rate * seconds).exp())
+    @stops[i] += (stop - @stops[i]) * closed(if i == 0 { 3.0 } else { 12.0 }, seconds)
   }
+
+  @coil.middle = @coil.middle.mix(goal.coil.middle, closed(1.5, seconds))
+  @coil.entry += turn_between(@coil.entry, goal.coil.entry) * closed(1.5, seconds)
 }
+
+// How much of a gap has gone after a time, if it shrinks by `rate` times its size a second.
+fn closed(rate: F64, seconds: F64) -> F64 { 1.0 - (-rate * seconds).exp() }
 
 pub fn Route.mouth(self) -> Point { @stops[0].at }
 
 pub fn Route.points(self, spacing: F64) -> List<Point> {
+  stops = @stops + List.filled_by(coil_quarters, quarter => @coil.stop(quarter))
   var points = List<Point>()
-  for i in 1..@stops.size {
-    (from, to) = (@stops[i - 1], @stops[i])
+  for i in 1..stops.size {
+    (from, to) = (stops[i - 1], stops[i])
     reach = min(distance(from.at, to.at) * 0.41, 130.0)
     points.append(
       curve.bezier(from.at, from.at + from.way * reach, to.at - to.way * reach, to.at, 32)

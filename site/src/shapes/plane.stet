@@ -14,6 +14,9 @@ pub fn heading(angle: F64) -> Point { point(angle.cos(), angle.sin()) }
 
 pub fn angle_of(vector: Point) -> F64 { vector.y.atan2(vector.x) }
 
+// The smallest turn that leads from one angle to another.
+pub fn turn_between(from: F64, to: F64) -> F64 { angle_of(heading(to - from)) }
+
 // The vector of length 1 from one point to another, or zero if they're the same.
 pub fn toward(from: Point, to: Point) -> Point { (to - from).normalize_or_zero() }
 
