@@ -5,6 +5,16 @@ fn measured(body: Body) -> F64 {
   total
 }
 
+// The furthest that any joint has moved.
+pub fn biggest_move(before: Body, after: Body) -> F64 {
+  var biggest = 0.0
+  for i, joint in after.joints {
+    biggest = max(biggest, distance(joint.at, before.joints[i].at))
+  }
+
+  biggest
+}
+
 fn lay_on(points: [Point]) -> Body { Body.lay(points.map(at => Mark { at })) }
 
 test "the body turns a corner, and ends where its length runs out" {

@@ -12,6 +12,10 @@ const clearance = posts.radius + 17.0
 const coil_radius = 168.0
 const coil_quarters = 8
 
+// A post can leap, as it does when it's pushed through another. The route follows at no more than
+// this many units a second.
+const top_speed = 900.0
+
 // The route passes through `at`, in the direction of `way`.
 data Stop { at: Point, way: Point }
 Stop is vector
@@ -63,16 +67,34 @@ fn Coil.stop(self, quarter: Int) -> Stop {
 // Drifts toward another route, so that the body follows a change and never jumps. It keeps up
 // closely with a post that's being dragged, while the head and the coil take their time.
 pub fn Route.approach(edit self, goal: Route, seconds: F64) {
+  gaps = List.filled_by(@stops.size, i => distance(@stops[i].at, goal.stops[i].at))
   for i, stop in goal.stops {
-    @stops[i] += (stop - @stops[i]) * closed(if i == 0 { 3.0 } else { 12.0 }, seconds)
+    // Each post's move pulls the tail along, so the posts have to share one top speed.
+    part = if i == 0 {
+      closed(gaps[0], 3.0, seconds)
+    } else {
+      closed(gaps[1..].sum(), 12.0, seconds)
+    }
+
+    @stops[i] += (stop - @stops[i]) * part
   }
 
-  @coil.middle = @coil.middle.mix(goal.coil.middle, closed(1.5, seconds))
-  @coil.entry += turn_between(@coil.entry, goal.coil.entry) * closed(1.5, seconds)
+  @coil.approach(goal.coil, seconds)
 }
 
-// How much of a gap has gone after a time, if it shrinks by `rate` times its size a second.
-fn closed(rate: F64, seconds: F64) -> F64 { 1.0 - (-rate * seconds).exp() }
+fn Coil.approach(edit self, goal: Coil, seconds: F64) {
+  turn = turn_between(@entry, goal.entry)
+  part = closed(distance(@middle, goal.middle) + turn.abs() * coil_radius, 1.5, seconds)
+  @middle = @middle.mix(goal.middle, part)
+  @entry += turn * part
+}
+
+// The part of a gap that closes in a moment. It closes by `rate` times its size a second, but never
+// at more than the top speed.
+fn closed(gap: F64, rate: F64, seconds: F64) -> F64 {
+  part = 1.0 - (-rate * seconds).exp()
+  if gap * part > top_speed * seconds { top_speed * seconds / gap } else { part }
+}
 
 pub fn Route.mouth(self) -> Point { @stops[0].at }
 

@@ -1,4 +1,5 @@
-import ../shapes/plane { Area, point }
+import ../shapes/plane { Area, point, toward }
+import ./body { biggest_move }
 import ./knot { Tie }
 import ./pose { code_for, code_of }
 import ./posts { Post }
@@ -61,4 +62,27 @@ test "knots keep their overs and unders in the middle of any change" (changes: [
       }
     }
   }
+}
+
+// Drags a post straight to a place, at `stride` to a frame of 16 ms, and then waits half a second.
+// Gives the furthest that any joint moved in one frame.
+pub fn biggest_move_in_drag(
+  edit scene: Scene,
+  picture: Picture,
+  edit tuning: Tuning,
+  post: Post,
+  to: Point,
+  stride: F64,
+) -> F64 {
+  var pointer = tuning.posts.places[post], before = scene.body(tuning), biggest = 0.0
+  for _ in 0..(distance(pointer, to) / stride).to_int_clamped() + 32 {
+    pointer += toward(pointer, to) * min(stride, distance(pointer, to))
+    tuning.posts.move(post, pointer)
+    scene.advance(16, picture, tuning)
+    after = scene.body(tuning)
+    biggest = max(biggest, biggest_move(before, after))
+    before = after
+  }
+
+  biggest
 }
