@@ -3,7 +3,7 @@
 // A knot is set down whole, and is only ever moved and turned. So however the route bends, its
 // crossings can't change. It's the body on either side of them that bends to meet it.
 import math { tau }
-import ../shapes/plane { Point, angle_of, ease, heading, point }
+import ../shapes/plane { Point, angle_of, ease, heading, point, turn_between }
 import ./body { Body, Mark }
 import ./knot { Tie }
 import ./route { Route }
@@ -20,17 +20,38 @@ const rounding = 50.0
 // Each end of a knot has at least this much body before its first crossing.
 const stub = 24.0
 
+// A body that cuts corners reaches further along its track, so the track runs this far past where
+// the tip would be.
+const overrun = 240.0
+
 // The length of tail that swings.
 const tail_length = 260.0
+
+// How fast a knot can turn, in radians a second.
+const top_spin = 10.0
 
 // `seconds` drives the slow wave that runs down the body, and `lash` is how far to one side the
 // tail's tip has swung.
 pub data Sway { seconds: F64 = 0.0, lash: F64 = 0.0 }
 
-pub fn pose(route: Route, knots: [Knot], sway: Sway) -> Body {
-  (seats, tip) = seat_knots(knots)
+// `bearings` has the angle at which each knot lies. A knot that has none lies along the route.
+pub fn pose(route: Route, knots: [Knot], sway: Sway, bearings: [F64] = []) -> Body {
+  (seats, tip) = seat_knots(knots, bearings)
   spine = swayed(Spine { points: route.points(spacing) }, sway, tip)
   Body.lay(from_head(rounded(splice(spine, seats, tip), seats)))
+}
+
+// The bearings after each knot has had a moment to turn toward the route. A knot that always lay
+// along the route would spin right round in an instant, when its two ends met on a tight loop.
+pub fn turned(route: Route, knots: [Knot], sway: Sway, bearings: [F64], seconds: F64) -> List<F64> {
+  (seats, tip) = seat_knots(knots, bearings)
+  spine = swayed(Spine { points: route.points(spacing) }, sway, tip)
+  most = top_spin * seconds
+  seats.sorted_by(seat => seat.number).map(seat => {
+    goal = seat.route_angle(spine)
+    bearing = seat.bearing else goal
+    bearing + turn_between(bearing, goal).clamp(-most, most)
+  })
 }
 
 // A curve whose points are `spacing` apart, and which runs straight on past both of its ends.
@@ -54,19 +75,21 @@ fn swayed(spine: Spine, sway: Sway, tip: F64) -> Spine {
 }
 
 // Where a knot sits. It begins `mile` along the spine, which is `along` along the body, and it's
-// raised by `lift`, so that nothing else that lies there is threaded through it.
-type Seat { tie: Tie, mile: F64, along: F64, lift: F64 }
+// raised by `lift`, so that nothing else that lies there is threaded through it. `number` is the
+// knot's place in the train.
+type Seat { number: Int, tie: Tie, mile: F64, along: F64, lift: F64, bearing: F64? }
 
 // Also gives the mile at which the body runs out. Each knot uses more body than it covers of the
 // spine, and so draws in everything behind it.
-fn seat_knots(knots: [Knot]) -> (List<Seat>, F64) {
+fn seat_knots(knots: [Knot], bearings: [F64]) -> (List<Seat>, F64) {
   var seats = List<Seat>(), drawn_in = 0.0
-  for i, knot in knots.sorted_by(knot => knot.start) {
+  for i, number in List.filled_by(knots.size, n => n).sorted_by(n => knots[n].start) {
+    (knot, bearing) = (knots[number], bearings.get(number))
     (along, length) = (F64(knot.start) / F64(fine), F64(knot.tie.length()))
     slack = 1.0 - knot.tie.span() / length
     past_head = (-along).clamp(0.0, length)
     mile = along - drawn_in + past_head * slack
-    seats.push(Seat { tie: knot.tie, mile, along, lift: 2.0 * F64(i + 1) })
+    seats.push(Seat { number, tie: knot.tie, mile, along, lift: 2.0 * F64(i + 1), bearing })
     drawn_in += ((F64(body.length) - along).clamp(0.0, length) - past_head) * slack
   }
 
@@ -77,21 +100,25 @@ fn seat_knots(knots: [Knot]) -> (List<Seat>, F64) {
 fn Seat.place(self, spine: Spine, offset: Point) -> Point {
   (from, to) = (spine.at(@mile), spine.at(@mile + @tie.span()))
   middle = spine.at(@mile + @tie.span() / 2.0).mix(from.mix(to, 0.5), 0.2)
-  middle + offset.rotate(heading(angle_of(to - from)))
+  middle + offset.rotate(heading(@bearing else @route_angle(spine)))
+}
+
+fn Seat.route_angle(self, spine: Spine) -> F64 {
+  angle_of(spine.at(@mile + @tie.span()) - spine.at(@mile))
 }
 
 fn splice(spine: Spine, seats: [Seat], tip: F64) -> List<Mark> {
   var track = List<Mark>(), mile = -spacing, drawn_in = 0.0
   for seat in seats {
     (length, span) = (F64(seat.tie.length()), seat.tie.span())
-    if seat.mile + span < -spacing or seat.mile > tip + lead { continue }
+    if seat.mile + span < -spacing or seat.mile > tip + overrun { continue }
     track.append(plain_stretch(spine, seats, mile, seat.mile, drawn_in))
     track.append(knotted_stretch(spine, seat))
     mile = seat.mile + span + spacing
     drawn_in = seat.along + length - seat.mile - span
   }
 
-  track + plain_stretch(spine, seats, mile, tip + 2.0 * lead, drawn_in)
+  track + plain_stretch(spine, seats, mile, tip + overrun, drawn_in)
 }
 
 fn knotted_stretch(spine: Spine, seat: Seat) -> List<Mark> {

@@ -9,6 +9,9 @@ import ./posts { Posts }
 // How far the route passes from the middle of a post. The body cuts the corner a little.
 const clearance = posts.radius + 17.0
 
+// How far from a stop its direction can pull the curve.
+const longest_reach = 130.0
+
 const coil_radius = 168.0
 const coil_quarters = 8
 
@@ -19,6 +22,11 @@ const top_speed = 900.0
 // The route passes through `at`, in the direction of `way`.
 data Stop { at: Point, way: Point }
 Stop is vector
+
+// Turning a stop swings the curve on each side of it, so that counts as moving too.
+fn Stop.gap_to(self, other: Stop) -> F64 {
+  distance(@at, other.at) + distance(@way, other.way) * longest_reach
+}
 
 // The route joins the coil at the angle `entry` from its middle. A coil is only ever moved and
 // turned, since if its stops each went their own way, it could shrink until the body didn't fit.
@@ -67,7 +75,7 @@ fn Coil.stop(self, quarter: Int) -> Stop {
 // Drifts toward another route, so that the body follows a change and never jumps. It keeps up
 // closely with a post that's being dragged, while the head and the coil take their time.
 pub fn Route.approach(edit self, goal: Route, seconds: F64) {
-  gaps = List.filled_by(@stops.size, i => distance(@stops[i].at, goal.stops[i].at))
+  gaps = List.filled_by(@stops.size, i => @stops[i].gap_to(goal.stops[i]))
   for i, stop in goal.stops {
     // Each post's move pulls the tail along, so the posts have to share one top speed.
     part = if i == 0 {
@@ -103,7 +111,7 @@ pub fn Route.points(self, spacing: F64) -> List<Point> {
   var points = List<Point>()
   for i in 1..stops.size {
     (from, to) = (stops[i - 1], stops[i])
-    reach = min(distance(from.at, to.at) * 0.41, 130.0)
+    reach = min(distance(from.at, to.at) * 0.41, longest_reach)
     points.append(
       curve.bezier(from.at, from.at + from.way * reach, to.at - to.way * reach, to.at, 32)
     )

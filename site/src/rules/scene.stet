@@ -5,7 +5,7 @@ import ./body { Body }
 import ./engine { Engine }
 import ./floor { Floor }
 import ./picture { Picture }
-import ./pose { Sway, pose }
+import ./pose { Sway, pose, turned }
 import ./route { Route }
 import ./tile { Spot }
 import ./tuning { Tuning }
@@ -32,6 +32,8 @@ pub type Scene {
   pub readonly site: Point,
   lure: Point?,
   route: Route,
+  // The angle at which each of the train's knots lies.
+  bearings: List<F64>,
 }
   // Every tile that has left the animal has a spot on the floor.
   claim @throws.size == @engine.ledger.floor.size
@@ -49,6 +51,7 @@ pub fn Scene.new(picture: Picture, tuning: Tuning) -> Scene {
     site,
     lure: tuning.lure,
     route,
+    bearings: [],
   }
 }
 
@@ -60,11 +63,19 @@ pub fn Scene.advance(edit self, ms: Size, picture: Picture, tuning: Tuning) {
     @steer(slice, tuning, rosette)
     @step(slice, picture, tuning)
   }
+
+  @turn_knots(ms, tuning)
 }
 
 // Lets the body catch up with the posts, without running the engine.
 pub fn Scene.follow_posts(edit self, ms: Size, tuning: Tuning) {
   @steer(ms, tuning, @floor.focus(tuning.posts.swing().aim))
+  @turn_knots(ms, tuning)
+}
+
+fn Scene.turn_knots(edit self, ms: Size, tuning: Tuning) {
+  swaying = sway(@now_ms, tuning, @throws)
+  @bearings = turned(@route, @engine.train.knots, swaying, @bearings, F64(ms) / 1000.0)
 }
 
 fn Scene.steer(edit self, ms: Size, tuning: Tuning, rosette: Point) {
@@ -90,7 +101,7 @@ fn Scene.run_engine(edit self, ms: u8, picture: Picture, tuning: Tuning) {
   @engine.step(ms, tuning, has_grip, (tiles, bite) => picture.cluster(tiles, site, bite))
   flicked = @engine.ledger.floor[@throws.size..]
   if flicked.is_empty() { return }
-  tip = pose(@route, @engine.train.knots, sway(@now_ms, tuning, @throws)).tip()
+  tip = pose(@route, @engine.train.knots, sway(@now_ms, tuning, @throws), bearings: @bearings).tip()
   for rank, tile in flicked {
     to = @floor.settle(picture.tiles[tile].stone, tuning.pattern())
     lands_ms = max(@now_ms + drift_ms, (@throws.last()?.lands_ms else 0) + patter_ms)
@@ -99,7 +110,7 @@ fn Scene.run_engine(edit self, ms: u8, picture: Picture, tuning: Tuning) {
 }
 
 pub fn Scene.body(self, tuning: Tuning) -> Body {
-  pose(@route, @engine.train.knots, sway(@now_ms, tuning, @throws))
+  pose(@route, @engine.train.knots, sway(@now_ms, tuning, @throws), bearings: @bearings)
 }
 
 // The tail swings wider for deeper petals, and whips after each flick.

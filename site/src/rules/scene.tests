@@ -1,3 +1,4 @@
+import random
 import ../shapes/plane { Area, point, toward }
 import ./body { biggest_move }
 import ./knot { Tie }
@@ -85,4 +86,15 @@ pub fn biggest_move_in_drag(
   }
 
   biggest
+}
+
+// With the posts still, a knot that swings round one moves a joint up to 27 units in a frame.
+test "the body doesn't jump in 200 smooth drags" {
+  picture = slab()
+  var rng = random.new(each(1, 2, 3, 4, 5, 6, 7, 8)), tuning = Tuning {}
+  var scene = Scene(picture, tuning)
+  for _ in 0..25 {
+    to = point(1200.0 * rng.float(), 400.0 + 450.0 * rng.float())
+    expect biggest_move_in_drag(edit scene, picture, edit tuning, rng.below(3), to, 8.0) < 75.0
+  }
 }
