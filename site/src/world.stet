@@ -34,7 +34,7 @@ pub live landed = @scene.landed()
 pub live is_finished = @scene.engine.is_finished()
 pub live pattern = @tuning.pattern()
 
-pub live body = @scene.body(@tuning)
+pub live body = @scene.body()
 
 // The page opens on work that's under way: a rosette has been begun, and the next few bites will
 // reach an eye.

@@ -73,8 +73,8 @@ test "a knot slides onto the tail without a jump, where a zigzag lets the tail r
   tie = Tie { kind: :figure_eight, girth: :vast }
 
   // A link can slip across so sharp a corner, which lets out up to two links of tail at once.
-  for start in 1680..1800 by 4 {
-    expect not jumps(route, tie, start * fine, (start + 4) * fine, 12.0)
+  for start in 1680..1800 {
+    expect not jumps(route, tie, start * fine, (start + 1) * fine, 12.0)
   }
 }
 

@@ -18,6 +18,9 @@ const step_ms = 20
 const drift_ms = 1100
 const patter_ms = 35
 
+// How fast the tail's swing can widen or narrow, in units a second.
+const sweep_speed = 60.0
+
 // A tile's journey from the tail's tip to the floor. `rank` is its place in its load.
 pub data Throw { from: Point, rank: Int, to: Spot, thrown_ms: Int, lands_ms: Int }
 
@@ -34,6 +37,8 @@ pub type Scene {
   route: Route,
   // The angle at which each of the train's knots lies.
   bearings: List<F64>,
+  // How far the tail swings to each side.
+  sweep: F64,
 }
   // Every tile that has left the animal has a spot on the floor.
   claim @throws.size == @engine.ledger.floor.size
@@ -52,6 +57,7 @@ pub fn Scene.new(picture: Picture, tuning: Tuning) -> Scene {
     lure: tuning.lure,
     route,
     bearings: [],
+    sweep: sweep_for(tuning),
   }
 }
 
@@ -64,23 +70,25 @@ pub fn Scene.advance(edit self, ms: Size, picture: Picture, tuning: Tuning) {
     @step(slice, picture, tuning)
   }
 
-  @turn_knots(ms, tuning)
+  @turn_knots(ms)
 }
 
 // Lets the body catch up with the posts, without running the engine.
 pub fn Scene.follow_posts(edit self, ms: Size, tuning: Tuning) {
   @steer(ms, tuning, @floor.focus(tuning.posts.swing().aim))
-  @turn_knots(ms, tuning)
+  @turn_knots(ms)
 }
 
-fn Scene.turn_knots(edit self, ms: Size, tuning: Tuning) {
-  swaying = sway(@now_ms, tuning, @throws)
+fn Scene.turn_knots(edit self, ms: Size) {
+  swaying = sway(@now_ms, @sweep, @throws)
   @bearings = turned(@route, @engine.train.knots, swaying, @bearings, F64(ms) / 1000.0)
 }
 
 fn Scene.steer(edit self, ms: Size, tuning: Tuning, rosette: Point) {
   mouth = if @engine.ledger.picture.is_empty() { ground.resting_place } else { @site }
   @route.approach(Route(mouth, tuning.posts, rosette), F64(ms) / 1000.0)
+  most = sweep_speed * F64(ms) / 1000.0
+  @sweep += (sweep_for(tuning) - @sweep).clamp(-most, most)
 }
 
 fn Scene.step(edit self, ms: u8, picture: Picture, tuning: Tuning) {
@@ -101,7 +109,7 @@ fn Scene.run_engine(edit self, ms: u8, picture: Picture, tuning: Tuning) {
   @engine.step(ms, tuning, has_grip, (tiles, bite) => picture.cluster(tiles, site, bite))
   flicked = @engine.ledger.floor[@throws.size..]
   if flicked.is_empty() { return }
-  tip = pose(@route, @engine.train.knots, sway(@now_ms, tuning, @throws), bearings: @bearings).tip()
+  tip = pose(@route, @engine.train.knots, sway(@now_ms, @sweep, @throws), bearings: @bearings).tip()
   for rank, tile in flicked {
     to = @floor.settle(picture.tiles[tile].stone, tuning.pattern())
     lands_ms = max(@now_ms + drift_ms, (@throws.last()?.lands_ms else 0) + patter_ms)
@@ -109,14 +117,18 @@ fn Scene.run_engine(edit self, ms: u8, picture: Picture, tuning: Tuning) {
   }
 }
 
-pub fn Scene.body(self, tuning: Tuning) -> Body {
-  pose(@route, @engine.train.knots, sway(@now_ms, tuning, @throws), bearings: @bearings)
+// This doesn't read the tuning, so no change can move the body until some time has passed.
+pub fn Scene.body(self) -> Body {
+  pose(@route, @engine.train.knots, sway(@now_ms, @sweep, @throws), bearings: @bearings)
 }
 
-// The tail swings wider for deeper petals, and whips after each flick.
-fn sway(now_ms: Int, tuning: Tuning, throws: [Throw]) -> Sway {
+// The tail swings wider for deeper petals.
+fn sweep_for(tuning: Tuning) -> F64 { 12.0 + 0.3 * F64(tuning.posts.swing().depth) }
+
+// The tail swings from side to side, and whips after each flick.
+fn sway(now_ms: Int, sweep: F64, throws: [Throw]) -> Sway {
   seconds = F64(now_ms) / 1000.0
-  var lash = (12.0 + 0.3 * F64(tuning.posts.swing().depth)) * (seconds * 2.1).sin()
+  var lash = sweep * (seconds * 2.1).sin()
   if throws.last() is some(throw) {
     since = F64(now_ms - throw.thrown_ms) / 1000.0
     lash += 120.0 * (-since * 4.0).exp() * (since * 11.0).sin()

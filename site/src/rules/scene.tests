@@ -1,7 +1,7 @@
 import random
 import ../shapes/plane { Area, point, toward }
 import ./body { biggest_move }
-import ./knot { Tie }
+import ./knot { Girth, Kind, Tie }
 import ./pose { code_for, code_of }
 import ./posts { Post }
 import ./tile { Stone, Tile }
@@ -55,7 +55,7 @@ test "knots keep their overs and unders in the middle of any change" (changes: [
     make(change, edit tuning)
     for ms in [30, 60, 200, 1200] {
       scene.advance(ms, picture, tuning)
-      animal = scene.body(tuning)
+      animal = scene.body()
       for knot in scene.engine.train.knots {
         if knot.start >= 0 and F64(knot.end() / fine) <= animal.joints[280].along {
           expect code_of(animal, knot) == code_for(knot.tie.kind)
@@ -75,12 +75,12 @@ pub fn biggest_move_in_drag(
   to: Point,
   stride: F64,
 ) -> F64 {
-  var pointer = tuning.posts.places[post], before = scene.body(tuning), biggest = 0.0
+  var pointer = tuning.posts.places[post], before = scene.body(), biggest = 0.0
   for _ in 0..(distance(pointer, to) / stride).to_int_clamped() + 32 {
     pointer += toward(pointer, to) * min(stride, distance(pointer, to))
     tuning.posts.move(post, pointer)
     scene.advance(16, picture, tuning)
-    after = scene.body(tuning)
+    after = scene.body()
     biggest = max(biggest, biggest_move(before, after))
     before = after
   }
@@ -97,4 +97,51 @@ test "the body doesn't jump in 200 smooth drags" {
     to = point(1200.0 * rng.float(), 400.0 + 450.0 * rng.float())
     expect biggest_move_in_drag(edit scene, picture, edit tuning, rng.below(3), to, 8.0) < 75.0
   }
+}
+
+// Generated values lean toward small numbers, which would crowd the posts into one corner.
+fn any_change(edit rng: random.Rng) -> Change {
+  match rng.below(8) {
+    0 => :tie(Tie { kind: Kind.all[rng.below(2)], girth: Girth.all[rng.below(4)] })
+    1 => :knots(1 + rng.below(5))
+    2 => :slime(1 + rng.below(10))
+    3 => :lure(u8(rng.below(256)))
+    else => :drag(rng.below(3), u8(rng.below(256)), u8(rng.below(256)))
+  }
+}
+
+// A post that's flung across the floor whips the tail, so this looks closely enough to tell a quick
+// move from a jump.
+test "the body doesn't jump in any millisecond, through 400 sudden changes" {
+  picture = slab()
+  var rng = random.new(each(1, 2, 3, 4, 5, 6, 7, 8)), tuning = Tuning {}
+  var scene = Scene(picture, tuning)
+  for _ in 0..50 {
+    var before = scene.body()
+    make(any_change(edit rng), edit tuning)
+    is_paused = rng.below(4) == 0
+    for _ in 0..100 {
+      if is_paused { scene.follow_posts(1, tuning) } else { scene.advance(1, picture, tuning) }
+      after = scene.body()
+      expect biggest_move(before, after) < 25.0
+      before = after
+    }
+
+    scene.advance(rng.below(600), picture, tuning)
+  }
+}
+
+test "the tail's swing narrows gradually when the petals are flattened at a stroke" {
+  picture = slab()
+  var tuning = Tuning {}
+  var scene = Scene(picture, tuning)
+  scene.advance(750, picture, tuning)  // The tail is now at the end of a swing.
+  before = scene.body()
+  expect scene.sweep.is_near(33.0, 1e-9)
+
+  tuning.posts.move(2, point(790.0, 545.0))
+  scene.follow_posts(1, tuning)
+  expect biggest_move(before, scene.body()) < 3.0
+  scene.follow_posts(500, tuning)
+  expect scene.sweep.is_near(12.0, 1e-9)
 }
