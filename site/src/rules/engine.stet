@@ -2,7 +2,7 @@
 // and pries a load of tiles. In the second, a knot runs back down for each load and flicks it off.
 import ./body
 import ./ledger { Ledger }
-import ./train { Knot, Train, fine }
+import ./train { Knot, Train, fine, has_slid, only_slid }
 import ./tuning { Tuning, speed }
 
 // A climbing knot braces this far from the head.
@@ -61,6 +61,15 @@ pub fn Engine.step(
   // Whatever the tuning says now, a knot that's on the body is still the same knot afterward.
   claim every i, knot in old @train.knots {
     knot.is_off() or (i < @train.knots.size and @train.knots[i].tie == knot.tie)
+  }
+
+  // No knot jumps, turns back, or comes or goes partway along the body.
+  claim only_slid(old @train, @train, speed(tuning.slime) * ms)
+
+  // They all wait while one is braced, and otherwise go at just the slime's speed.
+  spec distance = if old @braced() is none { speed(tuning.slime) * ms } else { 0 }
+  claim every i, knot in old @train.knots {
+    (old @train).to_go(knot) <= 0 or has_slid(old @train, @train, i, distance, distance)
   }
 
   if @wants_knot(tuning) { @train.tie(tuning.tie) } else if @train.has_run_off() { @turn_round() }

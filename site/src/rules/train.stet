@@ -23,6 +23,14 @@ pub fn Knot.end(self) -> Int { @start + @tie.length() * fine }
 pub type Train { pub readonly stroke: Stroke, pub readonly knots: List<Knot> }
   // No knot ever runs into another, which would tangle their crossings.
   claim every i in 1..@knots.size { is_behind(@stroke, @knots[i], @knots[i - 1]) }
+  // However `is_behind` spaces them, no stretch of the body is in two knots.
+  claim every later in 0..@knots.size {
+    every earlier in 0..later { are_apart(@knots[earlier], @knots[later]) }
+  }
+
+spec fn are_apart(a: Knot, b: Knot) -> Bool {
+  a.start + a.tie.length() * fine < b.start or b.start + b.tie.length() * fine < a.start
+}
 
 fn is_behind(stroke: Stroke, knot: Knot, leader: Knot) -> Bool {
   match stroke {
@@ -36,11 +44,45 @@ pub fn Train.new(stroke: Stroke) -> Train { Train { stroke, knots: [] } }
 // Whether none of the knot is on the body.
 pub fn Knot.is_off(self) -> Bool { @end() <= 0 or @start >= body.length * fine }
 
+// How far a knot has come since it first touched the body. It climbs from the tail to pry, and runs
+// down from the head to wipe.
+pub spec fn Train.come(self, knot: Knot) -> Int {
+  match @stroke {
+    :prying => body.length * fine - knot.start
+    :wiping => knot.start + knot.tie.length() * fine
+  }
+}
+
+// How far a knot has to go before the last of it leaves the body.
+pub spec fn Train.to_go(self, knot: Knot) -> Int {
+  (body.length + knot.tie.length()) * fine - @come(knot)
+}
+
+// Whether knot `i` is the same knot in both, and has gone forward by `least` to `most`.
+pub spec fn has_slid(before: Train, after: Train, i: Int, least: Int, most: Int) -> Bool {
+  0 <= i < min(before.knots.size, after.knots.size)
+    and after.stroke == before.stroke
+    and after.knots[i].tie == before.knots[i].tie
+    and least <= after.come(after.knots[i]) - before.come(before.knots[i]) <= most
+}
+
+// Whether the knots have done nothing but slide forward, by `most` or less. So one can only have
+// gone by running off the far end, and only have appeared by coming on at the near one.
+pub spec fn only_slid(before: Train, after: Train, most: Int) -> Bool {
+  (every i, knot in before.knots {
+    before.to_go(knot) <= most or has_slid(before, after, i, 0, most)
+  })
+    and (every i, knot in after.knots {
+      after.come(knot) <= most or has_slid(before, after, i, 0, most)
+    })
+}
+
 // Starts a knot off the end of the body, unless the one before is still in the way.
 pub fn Train.tie(edit self, tie: Tie) {
   claim @stroke == old @stroke and old @knots.size <= @knots.size <= old @knots.size + 1
   claim every i, knot in old @knots { @knots[i] == knot }
   claim every i in old @knots.size..@knots.size { @knots[i].tie == tie and @knots[i].is_off() }
+  claim every i in old @knots.size..@knots.size { @come(@knots[i]) <= 0 }
 
   start = match @stroke {
     :prying => body.length * fine + margin
@@ -54,9 +96,7 @@ pub fn Train.tie(edit self, tie: Tie) {
 
 pub fn Train.slide(edit self, distance: Size) {
   claim @stroke == old @stroke and @knots.size == old @knots.size
-  claim every i, knot in old @knots {
-    @knots[i].tie == knot.tie and (@knots[i].start - knot.start).abs() == distance
-  }
+  claim every i in 0..@knots.size { has_slid(old self, self, i, distance, distance) }
 
   shift = if @stroke == :prying { -distance } else { distance }
   @knots = @knots.map(knot => Knot { ..knot, start: knot.start + shift })
