@@ -40,6 +40,29 @@ pub fn Engine.braced(self) -> Knot? {
   if is_braced { knot } else { none }
 }
 
+// How far the knots are sure to slide before one has to brace. With nothing to brace for, that's
+// further than any of them has to go.
+pub spec fn Engine.free_run(self) -> Int {
+  tail = body.length * fine
+  if @train.stroke == :wiping or @ledger.picture.is_empty() { return 2 * tail }
+  if @worked < @train.knots.size {
+    min(@train.knots[@worked].start, tail) - neck
+  } else {
+    tail - neck
+  }
+}
+
+// Whether each knot has slid the whole `distance`, unless it had less than that to go, or a knot
+// had to brace on the way.
+pub spec fn kept_pace(before: Engine, after: Engine, distance: Int) -> Bool {
+  every i, knot in before.train.knots {
+    if distance < before.train.to_go(knot) and distance < before.free_run() {
+      has_slid(before.train, after.train, i, distance, distance)
+        and after.free_run() >= before.free_run() - distance
+    }
+  }
+}
+
 // The knot that's wiping one of the ledger's loads, if it's been tied yet.
 pub fn Engine.wiper(self, load: Size) -> Knot? {
   if @train.stroke == :wiping { @train.knots.get(@worked + load) } else { none }
@@ -71,6 +94,8 @@ pub fn Engine.step(
   claim every i, knot in old @train.knots {
     (old @train).to_go(knot) <= 0 or has_slid(old @train, @train, i, distance, distance)
   }
+
+  claim kept_pace(old self, self, speed(tuning.slime) * ms)
 
   if @wants_knot(tuning) { @train.tie(tuning.tie) } else if @train.has_run_off() { @turn_round() }
 
@@ -108,4 +133,14 @@ fn Engine.flick_if_due(edit self) {
   if knot.end() + collar_lead < body.length * fine { return }
   @ledger.shed()
   @worked += 1
+}
+
+// Two runs of the engine, one after the other, keep the same rules as one longer run.
+pub proof fn runs_add_up(first: Engine, second: Engine, third: Engine, near: Int, further: Int) {
+  require near >= 0, only_slid(first.train, second.train, near), kept_pace(first, second, near)
+  require further >= 0,
+    only_slid(second.train, third.train, further),
+    kept_pace(second, third, further)
+  claim only_slid(first.train, third.train, near + further)
+  claim kept_pace(first, third, near + further)
 }

@@ -2,13 +2,14 @@
 // the floor for each tile that it flicks.
 import ../shapes/plane { Point, distance }
 import ./body { Body }
-import ./engine { Engine }
+import ./engine { Engine, kept_pace, runs_add_up }
 import ./floor { Floor }
 import ./picture { Picture }
 import ./pose { Sway, pose, turned }
 import ./route { Route }
 import ./tile { Spot }
-import ./tuning { Tuning }
+import ./train { only_slid }
+import ./tuning { Tuning, speed }
 import ./ground
 
 // The longest time that's simulated in one go.
@@ -42,6 +43,8 @@ pub type Scene {
 }
   // Every tile that has left the animal has a spot on the floor.
   claim @throws.size == @engine.ledger.floor.size
+  // Only the passing of time can touch a knot or a tile.
+  claim every pub method except [advance] { identical(@engine, old @engine) }
 
 pub fn Scene.new(picture: Picture, tuning: Tuning) -> Scene {
   engine = Engine(picture.tiles.size)
@@ -62,12 +65,24 @@ pub fn Scene.new(picture: Picture, tuning: Tuning) -> Scene {
 }
 
 pub fn Scene.advance(edit self, ms: Size, picture: Picture, tuning: Tuning) {
+  // Whatever the tuning says now, each knot stays the same knot, and only slides forward.
+  claim only_slid(old @engine.train, @engine.train, speed(tuning.slime) * ms)
+
+  // It goes at just the slime's speed, unless it runs off the end or a knot has to brace.
+  claim kept_pace(old @engine, @engine, speed(tuning.slime) * ms)
+
   // Finding this can mean searching the floor, so it isn't done for each step.
   rosette = @floor.focus(tuning.posts.swing().aim)
+  spec pace = speed(tuning.slime)
   for done in 0..ms by step_ms {
+    invariant only_slid(old @engine.train, @engine.train, pace * done)
+    invariant kept_pace(old @engine, @engine, pace * done)
+
+    spec before = @engine
     slice = u8(min(ms - done, step_ms))
     @steer(slice, tuning, rosette)
     @step(slice, picture, tuning)
+    proof runs_add_up(old @engine, before, @engine, pace * done, pace * slice)
   }
 
   @turn_knots(ms)
@@ -92,6 +107,9 @@ fn Scene.steer(edit self, ms: Size, tuning: Tuning, rosette: Point) {
 }
 
 fn Scene.step(edit self, ms: u8, picture: Picture, tuning: Tuning) {
+  claim only_slid(old @engine.train, @engine.train, speed(tuning.slime) * ms)
+  claim kept_pace(old @engine, @engine, speed(tuning.slime) * ms)
+
   @now_ms += ms
   left = @engine.ledger.picture.size
   @run_engine(ms, picture, tuning)
