@@ -32,10 +32,20 @@ pub type Floor {
   // All the spots of all the rings, filled or not.
   taken: Scatter = Scatter(),
 }
+  claim every _, wreath in @waiting { is_on_floor(wreath) }
+  claim every _, ring in @spare {
+    every wreath in ring { is_on_floor(wreath) }
+  }
+
+spec fn is_on_floor(wreath: [Spot]) -> Bool {
+  every spot in wreath { ground.floor.holds(spot.at) }
+}
 
 pub fn Floor.new() -> Floor { Floor {} }
 
 pub fn Floor.settle(edit self, stone: Stone, pattern: Pattern) -> Spot {
+  claim ground.floor.holds(result.at)
+
   // A ring may have no room at all, but a new rosette's heart always has some.
   loop {
     if @waiting.get_or_insert(stone, []).pop() is some(spot) { return spot }
@@ -49,6 +59,8 @@ pub fn Floor.settle(edit self, stone: Stone, pattern: Pattern) -> Spot {
 }
 
 fn Floor.begin_ring(edit self, pattern: Pattern) -> List<Wreath> {
+  claim every wreath in result { is_on_floor(wreath) }
+
   var rosette = @rosette_for(pattern.swing.aim)
   if @latest is some(latest) and latest != rosette { @earlier.push(latest) }
   var ring = List<Wreath>()
@@ -60,6 +72,8 @@ fn Floor.begin_ring(edit self, pattern: Pattern) -> List<Wreath> {
 
 // Takes those of the spots that are open, and gives them.
 fn Floor.reserve(edit self, spots: [Spot], middle: Point) -> Wreath {
+  claim is_on_floor(result)
+
   var reserved = List<Spot>()
   for spot in spots {
     if not @is_open(spot.at, middle) { continue }

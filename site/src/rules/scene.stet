@@ -43,8 +43,20 @@ pub type Scene {
 }
   // Every tile that has left the animal has a spot on the floor.
   claim @throws.size == @engine.ledger.floor.size
+  claim every throw in @throws { ground.floor.holds(throw.to.at) }
+  // Tiles land in the order that they were thrown, which `landed` relies on.
+  claim every i in 1..@throws.size { @throws[i - 1].lands_ms < @throws[i].lands_ms }
+  // The floor never gives a tile back or moves one, and one that has landed never drifts again.
+  claim every pub method { @now_ms >= old @now_ms and keeps_floor(old self, self) }
   // Only the passing of time can touch a knot or a tile.
   claim every pub method except [advance] { identical(@engine, old @engine) }
+
+// Whether each tile that was on the floor still is, with the same spot and the same way down to it.
+spec fn keeps_floor(before: Scene, after: Scene) -> Bool {
+  before.throws.size <= after.throws.size and every i, tile in before.engine.ledger.floor {
+    after.engine.ledger.floor[i] == tile and identical(after.throws[i], before.throws[i])
+  }
+}
 
 pub fn Scene.new(picture: Picture, tuning: Tuning) -> Scene {
   engine = Engine(picture.tiles.size)
@@ -109,6 +121,7 @@ fn Scene.steer(edit self, ms: Size, tuning: Tuning, rosette: Point) {
 fn Scene.step(edit self, ms: u8, picture: Picture, tuning: Tuning) {
   claim only_slid(old @engine.train, @engine.train, speed(tuning.slime) * ms)
   claim kept_pace(old @engine, @engine, speed(tuning.slime) * ms)
+  claim keeps_floor(old self, self)
 
   @now_ms += ms
   left = @engine.ledger.picture.size
@@ -156,7 +169,11 @@ fn sway(now_ms: Int, sweep: F64, throws: [Throw]) -> Sway {
 }
 
 // How many of the throws have landed. They land in order.
-pub fn Scene.landed(self) -> Int { @throws.partition_point(throw => throw.lands_ms <= @now_ms) }
+pub fn Scene.landed(self) -> Int {
+  claim every i, throw in @throws { (i < result) == (throw.lands_ms <= @now_ms) }
+
+  @throws.partition_point(throw => throw.lands_ms <= @now_ms)
+}
 
 // The tiles that the braced knot is about to pry.
 pub fn Scene.loosened(self, picture: Picture) -> List<Int> {
