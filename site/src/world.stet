@@ -16,10 +16,8 @@ pub table Pace | label: Str | rate: Size {
   hurried      | "Hurry"    | 4
 }
 
-pub live picture = whale.lay(face.eyes)
-
 pub var tuning = Tuning {}
-pub var scene = opening_scene(@picture)
+pub var scene = opening_scene(whale.lay(face.eyes))
 
 pub var pace: Pace = if Window.matches_media("(prefers-reduced-motion: reduce)") {
   :still
@@ -28,6 +26,7 @@ pub var pace: Pace = if Window.matches_media("(prefers-reduced-motion: reduce)")
 }
 
 // The scene changes in every frame. These seldom do, so a view that reads them is seldom redrawn.
+pub live picture = @scene.picture
 pub live ledger = @scene.engine.ledger
 pub live throws = @scene.throws
 pub live landed = @scene.landed()
@@ -39,10 +38,12 @@ pub live body = @scene.body()
 // The page opens on work that's under way: a rosette has been begun, and the next few bites will
 // reach an eye.
 fn opening_scene(picture: Picture) -> Scene {
+  claim identical(result.picture, picture)
+
   beside_eye = Tuning { lure: face.eyes[1] + point(105.0, 10.0) }
   var opening = Scene(picture, beside_eye)
   while opening.throws.size < head_start or opening.engine.train.stroke == :wiping {
-    opening.advance(100, picture, beside_eye)
+    opening.advance(100, beside_eye)
   }
 
   opening
@@ -59,7 +60,7 @@ task run {
     if @pace == :still {
       @scene.follow_posts(ms, @tuning)
     } else {
-      @scene.advance(ms * @pace.rate, @picture, @tuning)
+      @scene.advance(ms * @pace.rate, @tuning)
     }
   }
 }

@@ -26,6 +26,7 @@ const sweep_speed = 60.0
 pub data Throw { from: Point, rank: Int, to: Spot, thrown_ms: Int, lands_ms: Int }
 
 pub type Scene {
+  pub readonly picture: Picture,
   pub readonly engine: Engine,
   pub readonly floor: Floor,
   // These are in the same order as the ledger's floor.
@@ -41,6 +42,9 @@ pub type Scene {
   // How far the tail swings to each side.
   sweep: F64,
 }
+  // The tiles that the ledger accounts for are the picture's, and it's always the same picture.
+  claim @engine.ledger.total == @picture.tiles.size
+  claim every pub method { identical(@picture, old @picture) }
   // Every tile that has left the animal has a spot on the floor.
   claim @throws.size == @engine.ledger.floor.size
   claim every throw in @throws { ground.floor.holds(throw.to.at) }
@@ -59,10 +63,14 @@ spec fn keeps_floor(before: Scene, after: Scene) -> Bool {
 }
 
 pub fn Scene.new(picture: Picture, tuning: Tuning) -> Scene {
+  claim identical(result.picture, picture)
+  claim result.engine.ledger.picture.size == picture.tiles.size
+
   engine = Engine(picture.tiles.size)
   site = picture.next_site(engine.ledger.picture, tuning.posts.places[0], tuning.lure)
   route = Route(site, tuning.posts, tuning.posts.swing().aim)
   Scene {
+    picture,
     engine,
     floor: Floor(),
     throws: [],
@@ -76,7 +84,7 @@ pub fn Scene.new(picture: Picture, tuning: Tuning) -> Scene {
   }
 }
 
-pub fn Scene.advance(edit self, ms: Size, picture: Picture, tuning: Tuning) {
+pub fn Scene.advance(edit self, ms: Size, tuning: Tuning) {
   // Whatever the tuning says now, each knot stays the same knot, and only slides forward.
   claim only_slid(old @engine.train, @engine.train, speed(tuning.slime) * ms)
 
@@ -93,7 +101,7 @@ pub fn Scene.advance(edit self, ms: Size, picture: Picture, tuning: Tuning) {
     spec before = @engine
     slice = u8(min(ms - done, step_ms))
     @steer(slice, tuning, rosette)
-    @step(slice, picture, tuning)
+    @step(slice, tuning)
     proof runs_add_up(old @engine, before, @engine, pace * done, pace * slice)
   }
 
@@ -118,31 +126,31 @@ fn Scene.steer(edit self, ms: Size, tuning: Tuning, rosette: Point) {
   @sweep += (sweep_for(tuning) - @sweep).clamp(-most, most)
 }
 
-fn Scene.step(edit self, ms: u8, picture: Picture, tuning: Tuning) {
+fn Scene.step(edit self, ms: u8, tuning: Tuning) {
   claim only_slid(old @engine.train, @engine.train, speed(tuning.slime) * ms)
   claim kept_pace(old @engine, @engine, speed(tuning.slime) * ms)
   claim keeps_floor(old self, self)
 
   @now_ms += ms
   left = @engine.ledger.picture.size
-  @run_engine(ms, picture, tuning)
+  @run_engine(ms, tuning)
   has_pried = @engine.ledger.picture.size < left
   if has_pried { @pried_ms = @now_ms }
   if has_pried or @lure != tuning.lure {
     @lure = tuning.lure
-    @site = picture.next_site(@engine.ledger.picture, @site, @lure)
+    @site = @picture.next_site(@engine.ledger.picture, @site, @lure)
   }
 }
 
-fn Scene.run_engine(edit self, ms: u8, picture: Picture, tuning: Tuning) {
+fn Scene.run_engine(edit self, ms: u8, tuning: Tuning) {
   site = @site
   has_grip = distance(@route.mouth(), site) < 5.0
-  @engine.step(ms, tuning, has_grip, (tiles, bite) => picture.cluster(tiles, site, bite))
+  @engine.step(ms, tuning, has_grip, (tiles, bite) => @picture.cluster(tiles, site, bite))
   flicked = @engine.ledger.floor[@throws.size..]
   if flicked.is_empty() { return }
   tip = pose(@route, @engine.train.knots, sway(@now_ms, @sweep, @throws), bearings: @bearings).tip()
   for rank, tile in flicked {
-    to = @floor.settle(picture.tiles[tile].stone, tuning.pattern())
+    to = @floor.settle(@picture.tiles[tile].stone, tuning.pattern())
     lands_ms = max(@now_ms + drift_ms, (@throws.last()?.lands_ms else 0) + patter_ms)
     @throws.push(Throw { from: tip, rank, to, thrown_ms: @now_ms, lands_ms })
   }
@@ -176,7 +184,7 @@ pub fn Scene.landed(self) -> Int {
 }
 
 // The tiles that the braced knot is about to pry.
-pub fn Scene.loosened(self, picture: Picture) -> List<Int> {
+pub fn Scene.loosened(self) -> List<Int> {
   knot = @engine.braced() else return []
-  picture.cluster(@engine.ledger.picture, @site, knot.tie.bite())
+  @picture.cluster(@engine.ledger.picture, @site, knot.tie.bite())
 }

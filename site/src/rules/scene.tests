@@ -21,17 +21,16 @@ fn slab() -> Picture {
 test "a plump knot pries the tile at the soft spot, and its four neighbors" {
   (picture, tuning) = (slab(), Tuning { tie: Tie { kind: :simple, girth: :plump }, knots: 1 })
   var scene = Scene(picture, tuning)
-  scene.advance(6000, picture, tuning)
+  scene.advance(6000, tuning)
   homes = scene.engine.ledger.loads[0].map(tile => (picture.home(tile).x, picture.home(tile).y))
   expect homes == [(500.0, 190.0), (490.0, 200.0), (500.0, 200.0), (510.0, 200.0), (500.0, 210.0)]
 }
 
 test "a lure draws the mouth to the tile that's nearest to it" {
-  picture = slab()
   var tuning = Tuning { tie: Tie { kind: :simple, girth: :snug }, knots: 1 }
-  var scene = Scene(picture, tuning)
+  var scene = Scene(slab(), tuning)
   tuning.lure = point(300.0, 100.0)
-  scene.advance(6000, picture, tuning)
+  scene.advance(6000, tuning)
   expect scene.engine.ledger.loads[0] == [0]
 }
 
@@ -48,13 +47,12 @@ fn make(change: Change, edit tuning: Tuning) {
 }
 
 test "knots keep their overs and unders in the middle of any change" (changes: [Change; 8]) {
-  picture = slab()
   var tuning = Tuning {}
-  var scene = Scene(picture, tuning)
+  var scene = Scene(slab(), tuning)
   for change in changes {
     make(change, edit tuning)
     for ms in [30, 60, 200, 1200] {
-      scene.advance(ms, picture, tuning)
+      scene.advance(ms, tuning)
       animal = scene.body()
       for knot in scene.engine.train.knots {
         if knot.start >= 0 and F64(knot.end() / fine) <= animal.joints[280].along {
@@ -69,7 +67,6 @@ test "knots keep their overs and unders in the middle of any change" (changes: [
 // Gives the furthest that any joint moved in one frame.
 pub fn biggest_move_in_drag(
   edit scene: Scene,
-  picture: Picture,
   edit tuning: Tuning,
   post: Post,
   to: Point,
@@ -79,7 +76,7 @@ pub fn biggest_move_in_drag(
   for _ in 0..(distance(pointer, to) / stride).to_int_clamped() + 32 {
     pointer += toward(pointer, to) * min(stride, distance(pointer, to))
     tuning.posts.move(post, pointer)
-    scene.advance(16, picture, tuning)
+    scene.advance(16, tuning)
     after = scene.body()
     biggest = max(biggest, biggest_move(before, after))
     before = after
@@ -90,12 +87,11 @@ pub fn biggest_move_in_drag(
 
 // With the posts still, a knot that swings round one moves a joint up to 27 units in a frame.
 test "the body doesn't jump in 200 smooth drags" {
-  picture = slab()
   var rng = random.new(each(1, 2, 3, 4, 5, 6, 7, 8)), tuning = Tuning {}
-  var scene = Scene(picture, tuning)
+  var scene = Scene(slab(), tuning)
   for _ in 0..25 {
     to = point(1200.0 * rng.float(), 400.0 + 450.0 * rng.float())
-    expect biggest_move_in_drag(edit scene, picture, edit tuning, rng.below(3), to, 8.0) < 75.0
+    expect biggest_move_in_drag(edit scene, edit tuning, rng.below(3), to, 8.0) < 75.0
   }
 }
 
@@ -113,29 +109,27 @@ fn any_change(edit rng: random.Rng) -> Change {
 // A post that's flung across the floor whips the tail, so this looks closely enough to tell a quick
 // move from a jump.
 test "the body doesn't jump in any millisecond, through 400 sudden changes" {
-  picture = slab()
   var rng = random.new(each(1, 2, 3, 4, 5, 6, 7, 8)), tuning = Tuning {}
-  var scene = Scene(picture, tuning)
+  var scene = Scene(slab(), tuning)
   for _ in 0..50 {
     var before = scene.body()
     make(any_change(edit rng), edit tuning)
     is_paused = rng.below(4) == 0
     for _ in 0..100 {
-      if is_paused { scene.follow_posts(1, tuning) } else { scene.advance(1, picture, tuning) }
+      if is_paused { scene.follow_posts(1, tuning) } else { scene.advance(1, tuning) }
       after = scene.body()
       expect biggest_move(before, after) < 25.0
       before = after
     }
 
-    scene.advance(rng.below(600), picture, tuning)
+    scene.advance(rng.below(600), tuning)
   }
 }
 
 test "the tail's swing narrows gradually when the petals are flattened at a stroke" {
-  picture = slab()
   var tuning = Tuning {}
-  var scene = Scene(picture, tuning)
-  scene.advance(750, picture, tuning)  // The tail is now at the end of a swing.
+  var scene = Scene(slab(), tuning)
+  scene.advance(750, tuning)  // The tail is now at the end of a swing.
   before = scene.body()
   expect scene.sweep.is_near(33.0, 1e-9)
 

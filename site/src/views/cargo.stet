@@ -95,7 +95,7 @@ pub view Drifting() { <Tiles class="drifting" patches={drifting_patches()}/> }
 pub view Loosened() {
   <path
     class="loosened"
-    d={ink.dots(world.scene.loosened(world.picture).map(tile => world.picture.home(tile)))}
+    d={ink.dots(world.scene.loosened().map(tile => world.picture.home(tile)))}
     stroke-opacity={0.7 * F64(world.scene.engine.strained_ms) / F64(engine.strain_ms)}
   />
   if @popped < 1.0
