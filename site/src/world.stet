@@ -42,6 +42,12 @@ fn opening_scene(picture: Picture) -> Scene {
 
   beside_eye = Tuning { lure: face.eyes[1] + point(105.0, 10.0) }
   var opening = Scene(picture, beside_eye)
+
+  // Long strides are cheaper, and only the last stroke has to be stopped just as it ends.
+  while opening.engine.ledger.picture.size > picture.tiles.size - head_start {
+    opening.advance(1000, beside_eye)
+  }
+
   while opening.throws.size < head_start or opening.engine.train.stroke == :wiping {
     opening.advance(100, beside_eye)
   }
