@@ -1,8 +1,14 @@
 import widgets/dialog
+import ./rules/scene { Scene }
 import ./views/account { Account }
 import ./views/buttons { Buttons }
 import ./views/dials { Dials }
 import ./views/stage { Stage }
+import ./world
+
+// A new scene is the one thing that takes tiles back from the floor, so the visitor is asked first.
+claim before world.start_over() { dialog.confirm returned true }
+claim never uses Scene.new except [world.opening_scene, world.start_over]
 
 view Page() {
   <main class="dark">
