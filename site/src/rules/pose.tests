@@ -1,12 +1,14 @@
+import random
 import ../shapes/plane { distance, point }
 import ./body { biggest_move }
 import ./crossings { eight_code, gauss_code, simple_code }
-import ./knot { Kind }
+import ./knot { Girth, Kind }
 import ./posts { Post, Posts, posts_at }
+import ./train { Stroke, Train }
 
 const mouth = point(500.0, 200.0)
 
-fn route_round(posts: Posts) -> Route { Route(mouth, posts, posts.swing().aim) }
+pub fn route_round(posts: Posts) -> Route { Route(mouth, posts, posts.swing().aim) }
 
 // The overs and unders of the part of the body that a knot is tied in.
 pub fn code_of(animal: Body, knot: Knot) -> Text {
@@ -18,6 +20,39 @@ pub fn code_for(kind: Kind) -> Str {
   if kind == :simple { simple_code } else { eight_code }
 }
 
+// Checks a knot's overs and unders on the body's line. A knot that's partly off one end has to have
+// just the crossings of the part that's on. Either will do for one that's right at the end.
+pub fn expect_crossings(line: [Mark], knot: Knot) {
+  (from, to) = (F64(knot.start / fine), F64(knot.end() / fine))
+  tip = line[line.size - 1].along
+  code = gauss_code(line.filter(joint => from <= joint.along <= to))
+  if 0.0 <= from and to <= tip {
+    expect code == code_for(knot.tie.kind)
+    return
+  }
+
+  allowed = [-9.0, 0.0, 9.0].map(slack => {
+    gauss_code(
+      knot.tie.kind.shape().filter(mark => slack <= from + mark.along * (to - from) <= tip - slack)
+    )
+  })
+
+  expect allowed.has(code)
+}
+
+// Ties a knot of every kind and size, as close as they'll go, and slides them right along the body.
+pub fn parade(stroke: Stroke) -> List<List<Knot>> {
+  ties = Girth.all.flat_map(girth => Kind.all.map(kind => Tie { kind, girth }))
+  var passing = Train(stroke), moments = List<List<Knot>>()
+  while passing.knots.size < ties.size or not passing.has_run_off() {
+    if ties.get(passing.knots.size) is some(tie) { passing.tie(tie) }
+    moments.push(passing.knots)
+    passing.slide(13 * fine)
+  }
+
+  moments
+}
+
 test "with no knots, the body starts at the mouth and touches each post" {
   animal = pose(route_round(Posts()), [], Sway {})
   expect distance(animal.head(), mouth) < 0.01
@@ -27,7 +62,7 @@ test "with no knots, the body starts at the mouth and touches each post" {
   }
 }
 
-type Start = Int where 0 <= it <= 950
+type Start = Int where -620 <= it <= body.length
 
 test "a knot has its overs and unders wherever it is, and wherever the posts are" (
   tie: Tie,
@@ -40,7 +75,54 @@ test "a knot has its overs and unders wherever it is, and wherever the posts are
 
   knot = Knot { tie, start: start * fine }
   animal = pose(route_round(posts), [knot], Sway { seconds: F64(seconds), lash: 20.0 })
-  expect code_of(animal, knot) == code_for(tie.kind)
+  expect_crossings(animal.joints, knot)
+
+  // Here even the longest knot is wholly on the body.
+  if 0 <= start <= 950 { expect code_of(animal, knot) == code_for(tie.kind) }
+}
+
+fn scattered_posts(edit rng: random.Rng) -> Posts {
+  var posts = Posts()
+  for post in 0..3 {
+    posts.move(post, point(1200.0 * rng.float(), 400.0 + 450.0 * rng.float()))
+  }
+
+  posts
+}
+
+test "every knot of a train has its overs and unders from end to end, however it's turned" {
+  var rng = random.new(each(1, 2, 3))
+  for knots in parade(each(Stroke.prying, Stroke.wiping)) {
+    var route = route_round(scattered_posts(edit rng))
+    route.approach(route_round(scattered_posts(edit rng)), rng.float())
+    sway = Sway { seconds: 10.0 * rng.float(), lash: 240.0 * rng.float() - 120.0 }
+    bearings = List.filled_by(rng.below(2) * knots.size, _ => tau * rng.float())
+    animal = pose(route, knots, sway, bearings: bearings)
+    for knot in knots { expect_crossings(animal.joints, knot) }
+  }
+}
+
+test "the rest of the body lies wholly over a knot or under it, and is never threaded through" {
+  for knots in parade(each(Stroke.prying, Stroke.wiping)) {
+    joints = pose(route_round(Posts()), knots, Sway {}).joints
+    for knot in knots {
+      (from, to) = (F64(knot.start / fine), F64(knot.end() / fine))
+      heights = joints.filter(joint => from <= joint.along <= to).map(joint => joint.height)
+      (some(low), some(high)) = (heights.min(), heights.max()) else continue
+
+      // The body rises to each knot, and comes down again, within a link of its end.
+      others = joints.filter(
+        joint => not (from <= joint.along <= to) and knots.all(other => {
+          min(
+            (joint.along - F64(other.start / fine)).abs(),
+            (joint.along - F64(other.end() / fine)).abs(),
+          ) > 6.0
+        })
+      )
+
+      expect others.all(joint => joint.height < low or joint.height > high)
+    }
+  }
 }
 
 // Whether any joint jumps as a knot slides between two places. A knot's outer loop swings round a

@@ -2,10 +2,9 @@ import random
 import ../shapes/plane { Area, point, toward }
 import ./body { biggest_move }
 import ./knot { Girth, Kind, Tie }
-import ./pose { code_for, code_of }
+import ./pose { expect_crossings }
 import ./posts { Post }
 import ./tile { Stone, Tile }
-import ./train { fine }
 import ./tuning { KnotCount, Slime }
 
 // 21 columns and 10 rows of tiles.
@@ -54,11 +53,7 @@ test "knots keep their overs and unders in the middle of any change" (changes: [
     for ms in [30, 60, 200, 1200] {
       scene.advance(ms, tuning)
       animal = scene.body()
-      for knot in scene.engine.train.knots {
-        if knot.start >= 0 and F64(knot.end() / fine) <= animal.joints[280].along {
-          expect code_of(animal, knot) == code_for(knot.tie.kind)
-        }
-      }
+      for knot in scene.engine.train.knots { expect_crossings(animal.joints, knot) }
     }
   }
 }
