@@ -1,4 +1,5 @@
 import random
+import ../mosaics/whale
 import ../shapes/plane { Area, point, toward }
 import ./body { biggest_move }
 import ./knot { Girth, Kind, Tie }
@@ -133,4 +134,31 @@ test "the tail's swing narrows gradually when the petals are flattened at a stro
   expect biggest_move(before, scene.body()) < 3.0
   scene.follow_posts(500, tuning)
   expect scene.sweep.is_near(12.0, 1e-9)
+}
+
+test "knots come round to lie along the route, even while the engine is paused" {
+  var tuning = Tuning {}
+  var scene = Scene(slab(), tuning)
+  scene.advance(2500, tuning)
+  tuning.posts.move(1, point(200.0, 700.0))
+  for _ in 0..100 { scene.follow_posts(100, tuning) }
+
+  relaxed = pose(scene.route, scene.engine.train.knots, sway(2500, scene.sweep, []))
+  expect biggest_move(scene.body(), relaxed) < 0.01
+}
+
+test "through random changes, each of the whale's tiles lands on a spot of its own" {
+  var rng = random.new(each(1, 2, 3, 4)), tuning = Tuning {}
+  var scene = Scene(whale.lay([]), tuning)
+  for _ in 0..5000 {
+    if scene.landed() == 1818 { break }
+    make(any_change(edit rng), edit tuning)
+    scene.advance(rng.below(8000), tuning)
+  }
+
+  expect scene.engine.ledger.floor.sorted() == List.filled_by(1818, tile => tile)
+  expect scene.landed() == 1818
+  for i, throw in scene.throws {
+    expect scene.throws[..i].all(other => distance(other.to.at, throw.to.at) >= 8.5)
+  }
 }
