@@ -95,6 +95,7 @@ pub fn Engine.step(
     (old @train).to_go(knot) <= 0 or has_slid(old @train, @train, i, distance, distance)
   }
 
+  // Unlike the claim above, this one also holds over a run of many steps.
   claim kept_pace(old self, self, speed(tuning.slime) * ms)
 
   if @wants_knot(tuning) { @train.tie(tuning.tie) } else if @train.has_run_off() { @turn_round() }

@@ -95,7 +95,10 @@ pub fn Scene.advance(edit self, ms: Size, tuning: Tuning) {
   rosette = @floor.focus(tuning.posts.swing().aim)
   spec pace = speed(tuning.slime)
   for done in 0..ms by step_ms {
+    // The steps so far add up to one slide.
     invariant only_slid(old @engine.train, @engine.train, pace * done)
+
+    // None of them has lost any ground.
     invariant kept_pace(old @engine, @engine, pace * done)
 
     spec before = @engine
