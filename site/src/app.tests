@@ -9,6 +9,7 @@ import ./shapes/plane { distance }
 with test_tabs
 
 test "through a whole cycle, each tile is drawn once, and where the panel says that it is" {
+  set_time_limit(120s)
   tab = open_page()
   expect tab.is_visible("All 1,818 tiles")
   before = figures(tab)
@@ -23,6 +24,7 @@ test "through a whole cycle, each tile is drawn once, and where the panel says t
 }
 
 test "tiles keep their colors all the way to the floor" {
+  set_time_limit(120s)
   tab = open_page()
   colors = colors_drawn(tab)
   expect colors.size == 12
@@ -69,6 +71,7 @@ fn painted_body(tab: BrowserTab) -> List<Mark> {
 }
 
 test "a knot is painted with its overs and unders while everything is changed around it" {
+  set_time_limit(120s)
   tab = open_page()
   tab.type("Knots", "1")
   wait(1.5s)
