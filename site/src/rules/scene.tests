@@ -26,6 +26,17 @@ test "a plump knot pries the tile at the soft spot, and its four neighbors" {
   expect homes == [(500.0, 190.0), (490.0, 200.0), (500.0, 200.0), (510.0, 200.0), (500.0, 210.0)]
 }
 
+test "a knot that finishes one scrap of the picture leaves a distant scrap alone" {
+  tiles = [100.0, 110.0, 900.0, 910.0].map(x => Tile {
+    home: Spot { at: point(x, 200.0), angle: 0.0 },
+    stone: :gold,
+  })
+
+  var scene = Scene(Picture { tiles, soft_spots: [point(100.0, 200.0)] }, Tuning {})
+  scene.advance(6000, Tuning { knots: 1 })
+  expect scene.engine.ledger.loads == [[0, 1]]
+}
+
 test "a lure draws the mouth to the tile that's nearest to it" {
   var tuning = Tuning { tie: Tie { kind: :simple, girth: :snug }, knots: 1 }
   var scene = Scene(slab(), tuning)
