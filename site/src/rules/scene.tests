@@ -173,3 +173,40 @@ test "through random changes, each of the whale's tiles lands on a spot of its o
     expect scene.throws[..i].all(other => distance(other.to.at, throw.to.at) >= 8.5)
   }
 }
+
+// The tiles that can be reached from a place by stepping from neighbor to neighbor. The whale's are
+// laid 11 apart, so no step may be long enough to skip one.
+fn piece_at(place: Point, picture: Picture, tiles: [Int]) -> List<Int> {
+  var piece = tiles.filter(tile => picture.home(tile) == place)
+  for _ in tiles {
+    piece = tiles.filter(tile => piece.any(other => are_neighbors(picture, tile, other)))
+  }
+
+  piece
+}
+
+fn are_neighbors(picture: Picture, a: Int, b: Int) -> Bool {
+  distance(picture.home(a), picture.home(b)) <= 1.5 * 11.0
+}
+
+test "every bite of the whale is one piece at the mouth, and is full unless the piece ran out" {
+  var rng = random.new(each(1, 2, 3)), tuning = Tuning {}
+  picture = whale.lay([point(500.0, 200.0)])
+  var scene = Scene(picture, tuning)
+  while not scene.engine.ledger.picture.is_empty() {
+    (site, braced, left) = (scene.site, scene.engine.braced(), scene.engine.ledger.picture.size)
+    scene.steer(20, tuning, point(600.0, 650.0))
+    scene.step(20, tuning)
+    if scene.engine.ledger.picture.size == left { continue }
+
+    load = scene.engine.ledger.loads.last() else panic("the tiles should be on the animal")
+    bite = braced?.tie.bite() else panic("only a braced knot should pry")
+    expect distance(scene.body().head(), site) < 40.0
+    expect piece_at(site, picture, load) == load and load.size <= bite
+    for tile in scene.engine.ledger.picture {
+      expect load.size == bite or not load.any(other => are_neighbors(picture, tile, other))
+    }
+
+    make(any_change(edit rng), edit tuning)
+  }
+}
