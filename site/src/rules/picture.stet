@@ -26,16 +26,32 @@ fn nearest_distance(from: Point, goals: [Point]) -> F64 {
   goals.map(goal => distance(from, goal)).min() else 0.0
 }
 
-// The `size` tiles that are nearest to `site`, or all that are left if that's fewer.
+// Starts from the tile that's nearest to `site`, and grows by the nearest that touches it.
 pub fn Picture.cluster(self, left: [Int], site: Point, size: Size) -> List<Int> {
-  claim result.size == min(size, left.size)
+  claim every tile: Int { result.count_of(tile) <= left.count_of(tile) }
 
   // It's all of one piece.
   claim every i in 1..result.size {
     any j in 0..i { @touches(result[i], result[j]) }
   }
 
-  var nearest = left.sorted_by(tile => distance(@home(tile), site))
-  nearest.truncate(size)
-  nearest
+  // It has `size` tiles, unless that's more than the whole piece has.
+  claim result.size <= size and result.is_empty() == (size == 0 or left.is_empty())
+  claim result.size == size or every tile in left {
+    result.has(tile) or not result.any(other => @touches(tile, other))
+  }
+
+  var rest = left.sorted_by(tile => distance(@home(tile), site)), piece = List<Int>()
+  while piece.size < size {
+    invariant every tile: Int {
+      piece.count_of(tile) + rest.count_of(tile) == left.count_of(tile)
+    }
+
+    next = rest.find_where(tile => piece.is_empty() or piece.any(other => @touches(tile, other)))
+      else break
+
+    piece.push(rest.remove(next))
+  }
+
+  piece
 }
