@@ -64,3 +64,11 @@ test "a saved picture has the tiles of the whale and of the floor" {
   expect file.name == "hagfish-mosaic.svg"
   expect tiles_saved(file.text(), "whale") == 1698 and tiles_saved(file.text(), "floor") == 120
 }
+
+test "a picture that's saved while tiles are being carried has all 1,818" {
+  tab = open_page()
+  expect becomes_true(10s, () => figures(tab)[1] == 24)
+  tab.click("Save picture")
+  file = tab.downloads()[0].text()
+  expect tiles_saved(file, "whale") + tiles_saved(file, "floor") == 1818
+}
