@@ -1,5 +1,5 @@
 import test_tabs { becomes_true, css, open_blank_tab, wait }
-import ../reading { drawn, figures, open_page }
+import ../reading { colors_drawn, drawn, figures, open_page }
 
 with test_tabs
 
@@ -50,10 +50,13 @@ test "the whole whale ends up on the floor" {
   expect tab.count(css(".forecast")) == 0
 }
 
+fn saved_group(file: Str, group: Str) -> Text {
+  file.lines().first_where(line => line.starts_with("<g id=\"{group}\">")) else ""
+}
+
 // How many tiles a saved picture has in one of its groups.
 fn tiles_saved(file: Str, group: Str) -> Int {
-  line = file.lines().first_where(line => line.starts_with("<g id=\"{group}\">")) else ""
-  line.bytes.count(byte => byte == 'Z')
+  saved_group(file, group).bytes.count(byte => byte == 'Z')
 }
 
 test "a saved picture has the tiles of the whale and of the floor" {
@@ -71,4 +74,27 @@ test "a picture that's saved while tiles are being carried has all 1,818" {
   tab.click("Save picture")
   file = tab.downloads()[0].text()
   expect tiles_saved(file, "whale") + tiles_saved(file, "floor") == 1818
+}
+
+// How many tiles of one color a saved picture has, in the whale and on the floor together.
+fn saved_in_color(file: Str, fill: Str) -> Int {
+  groups = saved_group(file, "whale") + saved_group(file, "floor")
+  paths = groups.split('<').list().filter(path => path.contains(fill.replace(" ", ", ")))
+  paths.sum(path => path.bytes.count(byte => byte == 'Z'))
+}
+
+test "at any point in a cycle, a saved picture has as many tiles of each color as the page" {
+  set_time_limit(120s)
+  tab = open_page()
+  colors = colors_drawn(tab)
+  tab.click("Figure eight")
+  tab.type("Knots", "3")
+  tab.click("Hurry")
+  for save in 0..10 {
+    wait(500ms)
+    tab.click("Save picture")
+    file = tab.downloads()[save].text()
+    expect tiles_saved(file, "floor") == figures(tab)[2]
+    for fill, tiles in colors { expect saved_in_color(file, fill) == tiles }
+  }
 }
