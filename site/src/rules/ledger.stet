@@ -38,6 +38,24 @@ pub fn Ledger.tally(self) -> Tally {
   }
 }
 
+// The tiles that have yet to leave the tail.
+pub fn Ledger.unshed(self) -> List<Int> {
+  claim every tile: Int {
+    result.count_of(tile) + @floor.count_of(tile) == Int(0 <= tile < @total)
+  }
+
+  var tiles = @picture
+  for i, load in @loads {
+    invariant every tile: Int {
+      tiles.count_of(tile) == @picture.count_of(tile) + @loads[..i].sum(done => done.count_of(tile))
+    }
+
+    tiles.extend(load)
+  }
+
+  tiles
+}
+
 // Moves those of `wanted` that are still in the picture onto the animal, as one new load.
 pub fn Ledger.pry(edit self, wanted: [Int]) {
   claim @loads == old @loads + [(old @picture).filter(tile => wanted.has(tile))]

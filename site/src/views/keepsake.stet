@@ -1,4 +1,5 @@
-// The mosaic as it stands, without the hagfish or what it's carrying, as an SVG file to keep.
+// The mosaic as an SVG file to keep. The hagfish is left out, so the tiles that it's carrying are
+// shown back in the whale, and those that are adrift are shown where they'll land.
 import ../mosaics/face
 import ../mosaics/seabed
 import ../mosaics/whale
@@ -8,7 +9,7 @@ import ./ink { Patch }
 import ./mosaics
 
 pub fn svg_file() -> Text {
-  left = world.ledger.picture.map(tile => world.picture.tiles[tile])
+  left = world.ledger.unshed().map(tile => world.picture.tiles[tile])
   iris = """
     <circle cx="{face.eyes[0].x}" cy="{face.eyes[0].y}" r="{face.iris_radius}"/>
     {paths(ink.at_home(face.lay_iris()))}
