@@ -116,3 +116,13 @@ test "carried tiles ride on the body, and move toward the tail as they're wiped"
     last_joint = joint else 0
   }
 }
+
+test "the browser asks before a reload wipes out a rosette that the visitor has shaped" {
+  tab = open_page()
+  tab.click("Figure eight")
+  tab.click("Hurry")
+  wait(4s)
+  expect figures(tab)[2] > 96
+  tab.reload()
+  expect tab.browser_messages() == ["Leave site?"]
+}
