@@ -126,3 +126,36 @@ test "the browser asks before a reload wipes out a rosette that the visitor has 
   tab.reload()
   expect tab.browser_messages() == ["Leave site?"]
 }
+
+type Adjustment = nothing | kind | size | knots | slime | post | lure | undone
+
+fn adjust(tab: BrowserTab, adjustment: Adjustment) {
+  match adjustment {
+    :nothing => tab.click("Pause")
+    :kind => tab.click("Figure eight")
+    :size => tab.type("Knot size", "1")
+    :knots => tab.type("Knots", "5")
+    :slime => tab.type("Slime", "9")
+    :post => tab.press_in(css(".post", text: "6 petals"), "left")
+    :lure => {
+      tab.point_at(css("#water"), 850.0, 260.0)
+      tab.pointer_down()
+      tab.pointer_up()
+    }
+    :undone => {
+      tab.click("Figure eight")
+      wait(1s)
+      tab.click("Simple")
+    }
+  }
+}
+
+test "the page asks before it's left after any adjustment, and not if it's only been watched" {
+  set_time_limit(120s)
+  adjustment = each(Adjustment.all)
+  tab = open_page()
+  adjust(tab, adjustment)
+  wait(500ms)
+  tab.reload()
+  expect tab.browser_messages().has("Leave site?") == (adjustment != :nothing)
+}
