@@ -1,4 +1,5 @@
 // The page's state: how the hagfish is tuned, and how far it has got.
+import router
 import ./mosaics/face
 import ./mosaics/whale
 import ./rules/picture { Picture }
@@ -69,6 +70,21 @@ task run {
       @scene.advance(ms * @pace.rate, @tuning)
     }
   }
+}
+
+// The floor remembers an adjustment that's been undone, so this never turns false again.
+var has_been_tuned = false
+
+task notice_tuning {
+  run while @tuning != Tuning {}
+
+  @has_been_tuned = true
+}
+
+task guard_the_floor {
+  run while @has_been_tuned
+
+  await router.ask_before_leaving("Leave, and lose your rosettes?")
 }
 
 pub fn set_pace(pace: Pace) { @pace = pace }
