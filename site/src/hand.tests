@@ -115,3 +115,13 @@ test "a press on the whale lures the hagfish there, and a press on the floor doe
   wait(6s)
   expect not tiles_in(tab, ".in-picture").any(tile => distance(tile, point(850.0, 260.0)) < 12.0)
 }
+
+test "the keyboard alone can choose where the hagfish eats" {
+  tab = open_page()
+  for _ in 0..4 {
+    tab.press("tab")
+    tab.press("right")
+  }
+
+  expect tab.count(css(".lure")) == 1
+}
