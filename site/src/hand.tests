@@ -125,3 +125,36 @@ test "the keyboard alone can choose where the hagfish eats" {
 
   expect tab.count(css(".lure")) == 1
 }
+
+// Presses whichever arrow leads toward a place, until the lure is there.
+fn steer_lure(tab: BrowserTab, to: Point) {
+  for _ in 0..100 {
+    way = to - lure_place(tab)
+    if max(way.x.abs(), way.y.abs()) <= 8.0 { return }
+    if way.x.abs() > way.y.abs() {
+      tab.press(if way.x < 0.0 { "left" } else { "right" })
+    } else {
+      tab.press(if way.y < 0.0 { "up" } else { "down" })
+    }
+  }
+
+  panic("the lure should get there")
+}
+
+fn lure_place(tab: BrowserTab) -> Point {
+  numbers = ["cx", "cy"].map(name => tab.attribute(css(".lure"), name) else "")
+  pieces("M{numbers.join(" ")}")[0][0]
+}
+
+test "the arrow keys can have the whale eaten at its furthest point in any direction" {
+  set_time_limit(120s)
+  tab = open_page()
+  tab.type("Slime", "10")
+  tab.press_in(css(".lure-handle"), "right")
+  for way in [point(-1.0, 0.0), point(0.0, 1.0), point(1.0, 0.0), point(0.0, -1.0)] {
+    goal = tiles_in(tab, ".in-picture").max_by(tile => tile.dot(way)) else panic("no whale")
+    steer_lure(tab, goal)
+    wait(11s)
+    expect not tiles_in(tab, ".in-picture").has(goal)
+  }
+}
