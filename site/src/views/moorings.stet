@@ -1,7 +1,8 @@
 // The posts, the lure, and the marks on the floor that show what the tail will lay.
 import ../hand
+import ../rules/ground
 import ../rules/posts { Post, Swing }
-import ../shapes/plane { point }
+import ../shapes/plane { Point, point }
 import ../world
 import ./ink
 
@@ -34,7 +35,7 @@ pub view Handles() {
       tabindex="0"
       role="application"
       aria-label="Post {post + 1}, {effect(post, world.pattern.swing)}. The arrow keys move it."
-      on.keydown={nudge(post, event)}
+      on.keydown={nudge_post(post, event)}
     >
       <circle r={hand.mouse_reach}/>
       <text y="56">{effect(post, world.pattern.swing)}</text>
@@ -51,17 +52,22 @@ fn effect(post: Post, swing: Swing) -> Text {
   }
 }
 
-fn nudge(post: Post, event: KeyEvent) {
+// Where an arrow key takes something. Any other key is left to the browser.
+fn nudged(from: Point, event: KeyEvent) -> Point? {
   way = match event.key {
     "ArrowLeft" => point(-1.0, 0.0)
     "ArrowRight" => point(1.0, 0.0)
     "ArrowUp" => point(0.0, -1.0)
     "ArrowDown" => point(0.0, 1.0)
-    else => return
+    else => return none
   }
 
   event.prevent_default()
-  world.move_post(post, world.tuning.posts.places[post] + way * key_step)
+  from + way * key_step
+}
+
+fn nudge_post(post: Post, event: KeyEvent) {
+  if nudged(world.tuning.posts.places[post], event) is some(to) { world.move_post(post, to) }
 }
 
 // Gold dots mark the rest of each ring that's been begun, and pale ones the rings to come.
@@ -80,4 +86,21 @@ pub view Lure() {
   if world.tuning.lure is some(at) and not world.is_finished {
     <circle class="lure" cx={at.x} cy={at.y} r="9"/>
   }
+}
+
+// This does for the keyboard what a press on the whale does. It starts out at the mouth.
+pub view LureHandle() {
+  live at = world.tuning.lure else world.scene.site
+
+  <g
+    class="lure-handle"
+    transform="translate({ink.pair(@at)})"
+    tabindex="0"
+    role="application"
+    aria-label="Where the hagfish eats. The arrow keys move it."
+    on.keydown={if nudged(@at, event) is some(to) { world.lure_to(ground.whale.nearest(to)) }}
+  >
+    <circle r="24"/>
+    <text y="44">"eat here"</text>
+  </g>
 }

@@ -36,6 +36,7 @@ pub view Stage() {
       <cargo.Carried/>
       <cargo.Drifting/>
       <moorings.Handles/>
+      <moorings.LureHandle/>
     </Layer>
   </div>
 }
