@@ -96,6 +96,16 @@ test "the seabed and the controls fit the screen" {
   expect not tab.overflows_horizontally(css("html, .panel"))
 }
 
+test "in a small window, tabbing back to a dial brings it out from under the seabed" {
+  tab = open_page()
+  tab.resize(512, 400)
+  tab.focus("Start over")
+  for _ in 0..6 { tab.press("shift+tab") }
+
+  expect tab.is_focused("Knots")
+  expect not tab.bounding_box("Knots").overlaps(tab.bounding_box(css(".tank")))
+}
+
 test "no tile goes missing when things are pressed at random" {
   set_time_limit(120s)
   tab = open_page()
