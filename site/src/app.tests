@@ -1,4 +1,4 @@
-import test_tabs { BrowserTab, becomes_true, css, wait }
+import test_tabs { BoundingBox, BrowserTab, becomes_true, css, wait }
 import ./reading {
   colors_drawn, drawn, drawn_body, each_match, figures, open_page, pieces, tiles_in,
 }
@@ -104,6 +104,20 @@ test "in a small window, tabbing back to a dial brings it out from under the sea
 
   expect tab.is_focused("Knots")
   expect not tab.bounding_box("Knots").overlaps(tab.bounding_box(css(".tank")))
+}
+
+test "whichever control has the focus can be seen, going either way, in any shape of window" {
+  set_time_limit(120s)
+  (width, height) = each((320, 256), (390, 600), (880, 720), (800, 390))
+  tab = open_page()
+  tab.resize(width, height)
+  tab.focus("Simple")
+  for key in List.filled(8, "tab") + List.filled(8, "shift+tab") {
+    tab.press(key)
+    control = tab.bounding_box(css(".panel :focus"))
+    middle = BoundingBox { ..control, y: control.y + control.height / 2.0, height: 1.0 }
+    expect 0.0 <= middle.y <= F64(height) and not middle.overlaps(tab.bounding_box(css(".tank")))
+  }
 }
 
 test "no tile goes missing when things are pressed at random" {
