@@ -90,13 +90,18 @@ main {
 
 /* On a tall screen the panel goes underneath, and the seabed stays in view while it scrolls. */
 @media (max-width: 600px), (max-width: 900px) and (min-height: 700px) {
+  :root {
+    --tank-height: min(100vw * 940 / 1200, 60dvh);
+    scroll-padding-top: calc(var(--tank-height) + 2.5rem);
+  }
+
   main { display: block; height: auto; min-height: 100dvh }
 
   .tank {
     position: sticky;
     top: 0;
     z-index: 2;
-    height: min(100vw * 940 / 1200, 60dvh);
+    height: var(--tank-height);
     background: var(--deep);
   }
 
