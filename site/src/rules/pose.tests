@@ -160,6 +160,13 @@ test "a knot slides onto the tail without a jump, where a zigzag lets the tail r
   }
 }
 
+test "tying a knot doesn't twitch a tail that has come round a zigzag" {
+  route = route_round(posts_at(point(830.0, 810.0), point(420.0, 430.0), point(430.0, 610.0)))
+  var tied = Train(:prying)
+  tied.tie(Tie { kind: :figure_eight, girth: :vast })
+  expect biggest_move(pose(route, [], Sway {}), pose(route, tied.knots, Sway {})) < 0.01
+}
+
 test "a knot keeps its overs and unders round a hairpin that's turning inside out" {
   tie = Tie { kind: each(Kind.simple, Kind.figure_eight), girth: :snug }
   var route = route_round(posts_at(point(300.0, 590.0), point(900.0, 600.0), point(460.0, 610.0)))
