@@ -167,6 +167,24 @@ test "tying a knot doesn't twitch a tail that has come round a zigzag" {
   expect biggest_move(pose(route, [], Sway {}), pose(route, tied.knots, Sway {})) < 0.01
 }
 
+test "no joint moves as a knot is tied or let go, at either end, wherever the posts are" {
+  var rng = random.new(each(1, 2, 3))
+  stroke = each(Stroke.prying, Stroke.wiping)
+  for _ in 0..200 {
+    var route = route_round(scattered_posts(edit rng))
+    route.approach(route_round(scattered_posts(edit rng)), rng.float())
+    sway = Sway { seconds: 10.0 * rng.float(), lash: 240.0 * rng.float() - 120.0 }
+    (plain, bearings) = (pose(route, [], sway), [tau * rng.float()])
+
+    var passing = Train(stroke)
+    passing.tie(Tie { kind: Kind.all[rng.below(2)], girth: Girth.all[rng.below(4)] })
+    expect biggest_move(plain, pose(route, passing.knots, sway, bearings: bearings)) < 0.01
+    while not passing.has_run_off() { passing.slide(fine) }
+
+    expect biggest_move(plain, pose(route, passing.knots, sway, bearings: bearings)) < 0.01
+  }
+}
+
 test "a knot keeps its overs and unders round a hairpin that's turning inside out" {
   tie = Tie { kind: each(Kind.simple, Kind.figure_eight), girth: :snug }
   var route = route_round(posts_at(point(300.0, 590.0), point(900.0, 600.0), point(460.0, 610.0)))
