@@ -102,21 +102,30 @@ test "every knot of a train has its overs and unders from end to end, however it
   }
 }
 
+fn ends_on_track(knot: Knot) -> (F64, F64) {
+  (start_on_track(knot), start_on_track(knot) + F64(knot.tie.length()))
+}
+
+test "a knot that has come onto the body is set down just where the train has it" (
+  tie: Tie,
+  start: Start,
+) {
+  expect start_on_track(Knot { tie, start: start * fine }) == F64(start)
+}
+
 test "the rest of the body lies wholly over a knot or under it, and is never threaded through" {
   for knots in parade(each(Stroke.prying, Stroke.wiping)) {
     joints = pose(route_round(Posts()), knots, Sway {}).joints
     for knot in knots {
-      (from, to) = (F64(knot.start / fine), F64(knot.end() / fine))
+      (from, to) = ends_on_track(knot)
       heights = joints.filter(joint => from <= joint.along <= to).map(joint => joint.height)
       (some(low), some(high)) = (heights.min(), heights.max()) else continue
 
       // The body rises to each knot, and comes down again, within a link of its end.
       others = joints.filter(
         joint => not (from <= joint.along <= to) and knots.all(other => {
-          min(
-            (joint.along - F64(other.start / fine)).abs(),
-            (joint.along - F64(other.end() / fine)).abs(),
-          ) > 6.0
+          (start, end) = ends_on_track(other)
+          min((joint.along - start).abs(), (joint.along - end).abs()) > 6.0
         })
       )
 
