@@ -22,6 +22,7 @@ pub type Engine {
   pub readonly strained_ms: Int,
 }
   claim 0 <= @worked <= @train.knots.size
+  claim 0 <= @strained_ms < strain_ms
   // The animal only carries what this stroke's knots have pried, so no load is ever left behind.
   claim if @train.stroke == :prying { @ledger.loads.size == @worked }
   // Every knot that's on its way down has a load to wipe.
@@ -81,6 +82,21 @@ pub fn Engine.step(
 
   claim (old @ledger.floor) == @ledger.floor[..old @ledger.floor.size]
 
+  // Tiles only leave the picture while the mouth has a grip, and the next knot is at the neck.
+  claim @ledger.picture == old @ledger.picture
+    or (has_grip
+      and @train.stroke == :prying
+      and old @worked < @train.knots.size
+      and @train.knots[old @worked].start <= neck)
+
+  // They only reach the floor as the oldest load, once its knot has wiped it to the tip.
+  claim @ledger.floor == old @ledger.floor
+    or (@train.stroke == :wiping
+      and old @worked < @train.knots.size
+      and not old @ledger.loads.is_empty()
+      and @ledger.floor == old @ledger.floor + old @ledger.loads[0]
+      and @train.come(@train.knots[old @worked]) + collar_lead >= body.length * fine)
+
   // Whatever the tuning says now, a knot that's on the body is still the same knot afterward.
   claim every i, knot in old @train.knots {
     knot.is_off() or (i < @train.knots.size and @train.knots[i].tie == knot.tie)
@@ -101,8 +117,12 @@ pub fn Engine.step(
   if @wants_knot(tuning) { @train.tie(tuning.tie) } else if @train.has_run_off() { @turn_round() }
 
   if @braced() is some(knot) {
-    if has_grip { @strained_ms += ms }
-    if @strained_ms >= strain_ms { @pry(choose(@ledger.picture, knot.tie.bite())) }
+    if not has_grip { return }
+    if @strained_ms + ms < strain_ms {
+      @strained_ms += ms
+    } else {
+      @pry(choose(@ledger.picture, knot.tie.bite()))
+    }
   } else {
     @train.slide(speed(tuning.slime) * ms)
     @flick_if_due()

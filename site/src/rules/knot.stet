@@ -45,6 +45,11 @@ claim every kind: Kind {
   }
 }
 
+// Swapping a simple knot for a figure eight always pries more too.
+claim every girth: Girth {
+  Tie { kind: :simple, girth }.bite() < Tie { kind: :figure_eight, girth }.bite()
+}
+
 // A knot's diagram is a list of stops from the head's end to the tail's. A crossing is a place
 // that's listed twice, once as `over` and once as `under`.
 table Level | height: F64 {
