@@ -9,7 +9,8 @@ pub const radius = 19.0
 // Posts stay this far apart, which leaves a knot room to pass between them.
 pub const least_gap = 150.0
 
-// Posts keep far enough from the seabed's edges that a knot can go round them in plain sight.
+// Posts keep far enough from the seabed's edges that most of a knot stays in sight as it goes
+// round.
 const yard = Area { left: 125.0, top: 419.0, right: 1075.0, bottom: 815.0 }
 
 pub type Post = Int where 0 <= it < count
