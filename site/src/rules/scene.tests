@@ -102,6 +102,19 @@ test "the body doesn't jump in 200 smooth drags" {
   }
 }
 
+// The last of these flings folds the route so tightly that the tip reaches 300 units further along
+// it than usual, just as a knot is passing there.
+test "a knot that's off the tail doesn't whip a tip that has been flung out to meet it" {
+  var rng = random.new(1), tuning = Tuning {}, biggest = 0.0
+  var scene = Scene(whale.lay([]), tuning)
+  for _ in 0..116 {
+    (post, to) = (rng.below(3), point(1200.0 * rng.float(), 400.0 + 450.0 * rng.float()))
+    biggest = max(biggest, biggest_move_in_drag(edit scene, edit tuning, post, to, 2000.0))
+  }
+
+  expect biggest < 75.0
+}
+
 // Generated values lean toward small numbers, which would crowd the posts into one corner.
 fn any_change(edit rng: random.Rng) -> Change {
   match rng.below(8) {
