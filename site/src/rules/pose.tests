@@ -194,6 +194,19 @@ test "no joint moves as a knot is tied or let go, at either end, wherever the po
   }
 }
 
+test "a knot is on the track from the moment that it's tied, however far the tip reaches" (
+  tie: Tie,
+) {
+  spine = Spine { points: route_round(Posts()).points(spacing) }
+  var passing = Train(:prying)
+  passing.tie(tie)
+  while passing.knots[0].is_off() {
+    (seats, tip) = seat_knots(passing.knots, [])
+    expect splice(spine, seats, tip).count(mark => mark.height > 0.0) == tie.kind.shape().size
+    passing.slide(10 * fine)
+  }
+}
+
 test "a knot keeps its overs and unders round a hairpin that's turning inside out" {
   tie = Tie { kind: each(Kind.simple, Kind.figure_eight), girth: :snug }
   var route = route_round(posts_at(point(300.0, 590.0), point(900.0, 600.0), point(460.0, 610.0)))
