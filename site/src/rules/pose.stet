@@ -85,7 +85,7 @@ fn seat_knots(knots: [Knot], bearings: [F64]) -> (List<Seat>, F64) {
   var seats = List<Seat>(), drawn_in = 0.0
   for i, number in List.filled_by(knots.size, n => n).sorted_by(n => knots[n].start) {
     (knot, bearing) = (knots[number], bearings.get(number))
-    (along, length) = (start_on_track(knot), F64(knot.tie.length()))
+    (along, length) = (F64(knot.start) / F64(fine), F64(knot.tie.length()))
     slack = 1.0 - knot.tie.span() / length
     past_head = (-along).clamp(0.0, length)
     mile = along - drawn_in + past_head * slack
@@ -94,13 +94,6 @@ fn seat_knots(knots: [Knot], bearings: [F64]) -> (List<Seat>, F64) {
   }
 
   (seats, F64(body.length) - drawn_in)
-}
-
-// The tip may be anywhere in the overrun, so a knot that's off the tail is set further back the
-// further off it is. Where it's tied and let go, it's then too far away to bend the body.
-fn start_on_track(knot: Knot) -> F64 {
-  off = (F64(knot.start - body.length * fine) / F64(train.margin)).clamp(0.0, 1.0)
-  F64(knot.start) / F64(fine) + overrun * off * off
 }
 
 // Takes a point that's measured from the knot's middle to its place on the seabed.

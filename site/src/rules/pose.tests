@@ -102,30 +102,21 @@ test "every knot of a train has its overs and unders from end to end, however it
   }
 }
 
-fn ends_on_track(knot: Knot) -> (F64, F64) {
-  (start_on_track(knot), start_on_track(knot) + F64(knot.tie.length()))
-}
-
-test "a knot that has come onto the body is set down just where the train has it" (
-  tie: Tie,
-  start: Start,
-) {
-  expect start_on_track(Knot { tie, start: start * fine }) == F64(start)
-}
-
 test "the rest of the body lies wholly over a knot or under it, and is never threaded through" {
   for knots in parade(each(Stroke.prying, Stroke.wiping)) {
     joints = pose(route_round(Posts()), knots, Sway {}).joints
     for knot in knots {
-      (from, to) = ends_on_track(knot)
+      (from, to) = (F64(knot.start / fine), F64(knot.end() / fine))
       heights = joints.filter(joint => from <= joint.along <= to).map(joint => joint.height)
       (some(low), some(high)) = (heights.min(), heights.max()) else continue
 
       // The body rises to each knot, and comes down again, within a link of its end.
       others = joints.filter(
         joint => not (from <= joint.along <= to) and knots.all(other => {
-          (start, end) = ends_on_track(other)
-          min((joint.along - start).abs(), (joint.along - end).abs()) > 6.0
+          min(
+            (joint.along - F64(other.start / fine)).abs(),
+            (joint.along - F64(other.end() / fine)).abs(),
+          ) > 6.0
         })
       )
 
@@ -169,41 +160,20 @@ test "a knot slides onto the tail without a jump, where a zigzag lets the tail r
   }
 }
 
-test "tying a knot doesn't twitch a tail that has come round a zigzag" {
-  route = route_round(posts_at(point(830.0, 810.0), point(420.0, 430.0), point(430.0, 610.0)))
-  var tied = Train(:prying)
-  tied.tie(Tie { kind: :figure_eight, girth: :vast })
-  expect biggest_move(pose(route, [], Sway {}), pose(route, tied.knots, Sway {})) < 0.01
-}
-
-test "no joint moves as a knot is tied or let go, at either end, wherever the posts are" {
+test "no joint moves as a knot is tied or let go at the head, wherever the posts are" {
   var rng = random.new(each(1, 2, 3))
   stroke = each(Stroke.prying, Stroke.wiping)
   for _ in 0..200 {
     var route = route_round(scattered_posts(edit rng))
     route.approach(route_round(scattered_posts(edit rng)), rng.float())
     sway = Sway { seconds: 10.0 * rng.float(), lash: 240.0 * rng.float() - 120.0 }
-    (plain, bearings) = (pose(route, [], sway), [tau * rng.float()])
 
     var passing = Train(stroke)
     passing.tie(Tie { kind: Kind.all[rng.below(2)], girth: Girth.all[rng.below(4)] })
-    expect biggest_move(plain, pose(route, passing.knots, sway, bearings: bearings)) < 0.01
-    while not passing.has_run_off() { passing.slide(fine) }
+    while stroke == :prying and not passing.has_run_off() { passing.slide(fine) }
 
-    expect biggest_move(plain, pose(route, passing.knots, sway, bearings: bearings)) < 0.01
-  }
-}
-
-test "a knot is on the track from the moment that it's tied, however far the tip reaches" (
-  tie: Tie,
-) {
-  spine = Spine { points: route_round(Posts()).points(spacing) }
-  var passing = Train(:prying)
-  passing.tie(tie)
-  while passing.knots[0].is_off() {
-    (seats, tip) = seat_knots(passing.knots, [])
-    expect splice(spine, seats, tip).count(mark => mark.height > 0.0) == tie.kind.shape().size
-    passing.slide(10 * fine)
+    knotted = pose(route, passing.knots, sway, bearings: [tau * rng.float()])
+    expect biggest_move(pose(route, [], sway), knotted) < 0.01
   }
 }
 

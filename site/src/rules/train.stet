@@ -10,7 +10,7 @@ pub const fine = 1000
 pub const gap = 130 * fine
 
 // A knot starts and finishes this far beyond the body's ends, so that it never jumps into view.
-pub const margin = 120 * fine
+const margin = 120 * fine
 
 pub type Stroke = prying | wiping
 
