@@ -8,7 +8,8 @@ import ./world
 
 // A new scene is the one thing that takes tiles back from the floor, so the visitor is asked first.
 claim before world.start_over() { dialog.confirm returned true }
-claim never uses Scene.new except [world.opening_scene, world.start_over]
+claim never uses Scene.new except [world.open, world.start_over]
+claim never uses world.opening_scene except [world.open]
 
 view Page() {
   <main class="dark">

@@ -1,6 +1,7 @@
 import test_tabs { BoundingBox, BrowserTab, becomes_true, css, wait }
 import ./reading {
-  colors_drawn, drawn, drawn_body, each_match, figures, open_page, pieces, tiles_in,
+  colors_drawn, drawn, drawn_body, each_match, figures, finish_whale, open_page, paths_in, pieces,
+  press_at, tiles_in,
 }
 import ./rules/body { Mark }
 import ./rules/crossings { gauss_code, simple_code }
@@ -161,11 +162,7 @@ fn adjust(tab: BrowserTab, adjustment: Adjustment) {
     :knots => tab.type("Knots", "5")
     :slime => tab.type("Slime", "9")
     :post => tab.press_in(css(".post", text: "6 petals"), "left")
-    :lure => {
-      tab.point_at(css("#water"), 850.0, 260.0)
-      tab.pointer_down()
-      tab.pointer_up()
-    }
+    :lure => press_at(tab, 850.0, 260.0)
     :undone => {
       tab.click("Figure eight")
       wait(1s)
@@ -182,4 +179,15 @@ test "the page asks before it's left after any adjustment, and not if it's only 
   wait(500ms)
   tab.reload()
   expect tab.browser_messages().has("Leave site?") == (adjustment != :nothing)
+}
+
+test "pressing the face between its eyes takes no tile back from a finished floor" {
+  set_time_limit(120s)
+  tab = open_page()
+  finish_whale(tab)
+  floor = paths_in(tab, ".settled")
+  press_at(tab, 440.0, 200.0)
+  wait(2s)
+  expect figures(tab) == [0, 0, 1818] and drawn(tab) == [0, 0, 1818]
+  expect paths_in(tab, ".settled") == floor
 }

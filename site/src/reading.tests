@@ -1,5 +1,5 @@
 // Helpers that read the page back, as numbers and shapes.
-import test_tabs { BrowserTab, css, open_tab }
+import test_tabs { BrowserTab, becomes_true, css, open_tab }
 import ./shapes/plane { Point, point }
 
 // Every frame has to be simulated, so these tests use few.
@@ -9,6 +9,28 @@ pub fn open_page() -> BrowserTab {
   tab
 }
 
+// Five vast figure eights in the thickest slime, at Hurry, eat the whale in under a minute.
+pub fn set_greedy(tab: BrowserTab) {
+  tab.click("Figure eight")
+  for (dial, notch) in [("Knot size", "4"), ("Knots", "5"), ("Slime", "10")] {
+    tab.type(dial, notch)
+  }
+
+  tab.click("Hurry")
+}
+
+// Returns just as the last tile lands.
+pub fn finish_whale(tab: BrowserTab) {
+  set_greedy(tab)
+  expect becomes_true(60s, () => figures(tab)[2] == 1818 and tab.count(css(".drifting path")) == 0)
+}
+
+pub fn press_at(tab: BrowserTab, x: F64, y: F64) {
+  tab.point_at(css("#water"), x, y)
+  tab.pointer_down()
+  tab.pointer_up()
+}
+
 // The panel's figures for the picture, the animal and the floor.
 pub fn figures(tab: BrowserTab) -> List<Int> {
   tab.texts(css(".account dd"))
@@ -16,7 +38,7 @@ pub fn figures(tab: BrowserTab) -> List<Int> {
 }
 
 // The `d` of each path that's a child of a match. The matches have to be siblings.
-fn paths_in(tab: BrowserTab, group: Str) -> List<Text> {
+pub fn paths_in(tab: BrowserTab, group: Str) -> List<Text> {
   var paths = List<Text>()
   for parent in each_match(tab, group) {
     for path in each_match(tab, "{parent} > path") {

@@ -17,8 +17,11 @@ pub table Pace | label: Str | rate: Size {
   hurried      | "Hurry"    | 4
 }
 
+// This only stands in until `open` has run, which is before anything is drawn.
+const no_scene = Scene(Picture { tiles: [], soft_spots: [] }, Tuning {})
+
 pub var tuning = Tuning {}
-pub var scene = opening_scene(whale.lay(face.eyes))
+pub var scene = no_scene
 
 pub var pace: Pace = if Window.matches_media("(prefers-reduced-motion: reduce)") {
   :still
@@ -35,6 +38,17 @@ pub live is_finished = @scene.engine.is_finished()
 pub live pattern = @tuning.pattern()
 
 pub live body = @scene.body()
+
+var is_open = false
+
+// This is a task, and not the scene's first value, because nothing can call a task. So app.stet can
+// claim that the opening scene is only made here.
+task open {
+  run while not @is_open
+
+  @is_open = true
+  @scene = opening_scene(whale.lay(face.eyes))
+}
 
 // The page opens on work that's under way: a rosette has been begun, and the next few bites will
 // reach an eye.

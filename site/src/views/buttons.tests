@@ -1,5 +1,5 @@
 import test_tabs { becomes_true, css, open_blank_tab, wait }
-import ../reading { colors_drawn, drawn, figures, open_page }
+import ../reading { colors_drawn, drawn, figures, open_page, set_greedy }
 
 with test_tabs
 
@@ -37,12 +37,7 @@ test "starting over asks first, and then takes back even the tiles that are bein
 test "the whole whale ends up on the floor" {
   set_time_limit(120s)
   tab = open_page()
-  tab.click("Figure eight")
-  for (dial, notch) in [("Knot size", "4"), ("Knots", "5"), ("Slime", "10")] {
-    tab.type(dial, notch)
-  }
-
-  tab.click("Hurry")
+  set_greedy(tab)
   expect tab.count(css(".forecast")) == 1
   wait(50s)
   expect tab.is_visible("The whale is gone. She was awake all along.")
