@@ -33,7 +33,7 @@ pub fn press(event: PointerEvent) {
   at = place_of(event)
   reach = if event.touch { finger_reach } else { mouse_reach }
   places = world.tuning.posts.places
-  post = places.find_where(place => distance(place, at) <= reach) else {
+  post = places.find_where(place => distance(place, at) <= reach and not world.is_all_laid) else {
     if curve.encloses(whale.outline, at) { world.lure_to(at) }
     return
   }
@@ -51,5 +51,12 @@ pub fn move(event: PointerEvent) {
 }
 
 pub fn release(event: PointerEvent) { @grips.retain(grip => grip.pointer != event.id) }
+
+// The posts fade once the floor is finished, even one that's being held.
+task let_go {
+  run while world.is_all_laid
+
+  @grips.clear()
+}
 
 pub fn leave() { @hovering = none }

@@ -35,6 +35,7 @@ pub live ledger = @scene.engine.ledger
 pub live throws = @scene.throws
 pub live landed = @scene.landed()
 pub live is_finished = @scene.engine.is_finished()
+pub live is_all_laid = @landed == @ledger.total
 pub live pattern = @tuning.pattern()
 
 pub live body = @scene.body()

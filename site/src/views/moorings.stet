@@ -8,6 +8,9 @@ import ./ink
 
 const key_step = 15.0
 
+// A handle can't have the focus once it has begun to fade.
+live tab_stop: Int? = if world.is_all_laid { none } else { 0 }
+
 // Each post is the stump of a fluted column. The hagfish passes over these.
 pub view Stumps() {
   for post, at in world.tuning.posts.places key post {
@@ -32,7 +35,7 @@ pub view Handles() {
       class.idle={world.is_finished}
       class.held={hand.is_holding(post)}
       transform="translate({ink.pair(at)})"
-      tabindex="0"
+      tabindex={@tab_stop}
       role="application"
       aria-label="Post {post + 1}, {effect(post, world.pattern.swing)}. The arrow keys move it."
       on.keydown={nudge_post(post, event)}
@@ -95,7 +98,7 @@ pub view LureHandle() {
   <g
     class="lure-handle"
     transform="translate({ink.pair(@at)})"
-    tabindex="0"
+    tabindex={@tab_stop}
     role="application"
     aria-label="Where the hagfish eats. The arrow keys move it."
     on.keydown={if nudged(@at, event) is some(to) { world.lure_to(ground.whale.nearest(to)) }}

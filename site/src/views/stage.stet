@@ -7,6 +7,9 @@ import ./hagfish { Hagfish }
 import ./moorings
 import ./mosaics
 
+// This is a little longer than the fade in stage.css.
+const fade_time = 3s
+
 pub view Stage() {
   <div class="stage">
     <Layer aria-hidden="true"><mosaics.Seabed/><mosaics.Face/></Layer>
@@ -22,7 +25,9 @@ pub view Stage() {
     <Layer
       id="water"
       role="group"
-      aria-label="A hagfish, wound around three posts"
+      aria-label={
+        if world.is_all_laid { "Still water" } else { "A hagfish, wound around three posts" }
+      }
       on.pointerdown={hand.press(event)}
       on.pointermove={hand.move(event)}
       on.pointerup={hand.release(event)}
@@ -31,14 +36,32 @@ pub view Stage() {
     >
       <cargo.Loosened/>
       <moorings.Lure/>
-      <moorings.Stumps/>
-      <Hagfish body={world.body} slime={world.tuning.slime}/>
-      <cargo.Carried/>
-      <cargo.Drifting/>
-      <moorings.Handles/>
-      <moorings.LureHandle/>
+      <UntilAllLaid>
+        <moorings.Stumps/>
+        <Hagfish body={world.body} slime={world.tuning.slime}/>
+        <cargo.Carried/>
+        <cargo.Drifting/>
+        <moorings.Handles/>
+        <moorings.LureHandle/>
+      </UntilAllLaid>
     </Layer>
   </div>
+}
+
+// This goes by the clock and not by the scene, so that a pause can't leave the floor covered.
+view UntilAllLaid(children: view()) {
+  var has_faded = world.is_all_laid
+
+  task fade {
+    restart on world.is_all_laid
+
+    if world.is_all_laid { await sleep(fade_time) }
+    @has_faded = world.is_all_laid
+  }
+
+  if not @has_faded {
+    <g class="until-laid" class.fading={world.is_all_laid}>children()</g>
+  }
 }
 
 view Layer(children: view(), ...svg) {

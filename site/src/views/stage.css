@@ -1,0 +1,1 @@
+.until-laid.fading { opacity: 0; pointer-events: none; transition: opacity 2.5s ease-in-out }

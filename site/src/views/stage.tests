@@ -1,0 +1,58 @@
+import test_tabs { BrowserTab, becomes_true, css, wait }
+import ../reading { each_match, figures, finish_whale, open_page, set_greedy }
+
+with test_tabs
+
+pub fn post_places(tab: BrowserTab) -> List<Text?> {
+  each_match(tab, ".post").map(post => tab.attribute(css(post), "transform"))
+}
+
+// Whether nothing at all is drawn over the mosaics.
+pub fn is_clear(tab: BrowserTab) -> Bool {
+  tab.count(css("#water > :not(.loosened)")) == 0 and tab.attribute(css(".loosened"), "d") == ""
+}
+
+test "the hagfish and posts fade from a finished floor, even in a pause, until it's started over" {
+  set_time_limit(120s)
+  tab = open_page()
+  posts = post_places(tab)
+  finish_whale(tab)
+  tab.click("Pause")
+  expect tab.count(css(".fading .hagfish")) == 1 and tab.count(css(".fading .post")) == 3
+  expect tab.count(css(".stage [tabindex]")) == 0
+  wait(3.5s)
+  expect is_clear(tab)
+
+  // This is where the first post was.
+  tab.point_at(css("#water"), 370.0, 455.0)
+  tab.pointer_down()
+  tab.point_at(css("#water"), 200.0, 600.0)
+  tab.pointer_up()
+
+  tab.click("Start over")
+  tab.click("Mend it")
+  expect tab.is_visible(css(".stage .hagfish")) and tab.count(css(".fading")) == 0
+  expect post_places(tab) == posts and tab.count(css(".stage [tabindex]")) == 4
+}
+
+test "nothing fades while a tile is adrift, and a post that's held is let go as the last lands" {
+  set_time_limit(120s)
+  tab = open_page()
+  posts = post_places(tab)
+  set_greedy(tab)
+  expect becomes_true(60s, () => figures(tab)[2] == 1818)
+  tab.click("Pause")
+  wait(4s)
+  expect tab.count(css(".drifting path")) > 0 and tab.count(css(".fading")) == 0
+
+  tab.click("Run")
+  tab.point_at(css("#water"), 370.0, 455.0)
+  tab.pointer_down()
+  expect tab.count(css(".post.held")) == 1
+  wait(6s)
+  tab.point_at(css("#water"), 200.0, 600.0)
+  tab.pointer_up()
+  tab.click("Start over")
+  tab.click("Mend it")
+  expect post_places(tab) == posts
+}
