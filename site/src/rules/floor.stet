@@ -22,7 +22,13 @@ fn tone_of(stone: Stone) -> Tone {
   if stone.lightness > 50 { :pale } else { :dark }
 }
 
+// Rings were begun to `pattern` once `from` tiles had settled, and until the next spell.
+pub data Spell { from: Size, pattern: Pattern }
+
 pub type Floor {
+  settled: Size = 0,
+  // These and the order of the stones are all that it takes to lay the same floor again.
+  pub readonly spells: List<Spell> = [],
   earlier: List<Rosette> = [],
   latest: Rosette? = none,
   // The wreaths that no stone has begun, of the pale ring and the dark one, with the next one last.
@@ -43,15 +49,35 @@ spec fn is_on_floor(wreath: [Spot]) -> Bool {
 
 pub fn Floor.new() -> Floor { Floor {} }
 
+// Lays a floor again just as it grew, and gives each stone's spot too. So whatever this is given,
+// it only makes a floor that the tail could have laid.
+pub fn Floor.lay_again(stones: [Stone], spells: [Spell]) -> (Floor, List<Spot>)? {
+  claim if result is some((_, spots)) { spots.size == stones.size and is_on_floor(spots) }
+
+  if not spells.all(spell => spell.pattern.is_in_range()) { return none }
+  var floor = Floor(), spots = List<Spot>()
+  for i, stone in stones {
+    spell = try spells.last_where(spell => spell.from <= i)
+    spots.push(floor.settle(stone, spell.pattern))
+  }
+
+  if floor.spells == spells { (floor, spots) } else { none }
+}
+
 pub fn Floor.settle(edit self, stone: Stone, pattern: Pattern) -> Spot {
   claim ground.floor.holds(result.at)
 
   // A ring may have no room at all, but a new rosette's heart always has some.
   loop {
-    if @waiting.get_or_insert(stone, []).pop() is some(spot) { return spot }
+    if @waiting.get_or_insert(stone, []).pop() is some(spot) {
+      @settled += 1
+      return spot
+    }
+
     if @spare.get_or_insert(tone_of(stone), []).pop() is some(wreath) {
       @waiting[stone] = wreath
     } else {
+      if @spells.last()?.pattern != pattern { @spells.push(Spell { from: @settled, pattern }) }
       ring = @begin_ring(pattern)
       @spare[tone_of(stone)] = ring
     }

@@ -1,8 +1,8 @@
 import math { tau }
 import ../shapes/plane { angle_of, heading, point }
 import ./knot { Tie }
-import ./posts { Swing }
-import ./tuning { Tuning }
+import ./posts { Post, Swing }
+import ./tuning { Slime, Tuning }
 
 const aim = point(600.0, 650.0)
 
@@ -96,4 +96,35 @@ test "thicker slime spreads the rings, and a figure eight lays its tiles as diam
   expect distance(slimy[slimy.size - 1].at, middle)
     > distance(plain[plain.size - 1].at, middle) + 15.0
   expect eights[0].angle - plain[0].angle == tau / 8.0
+}
+
+test "a floor that's laid again is the same, with the same spots and open rings" (
+  bites: List<([WhaleStone; 12], Slime, Post, u8, u8)>,
+) {
+  var floor = Floor(), tuning = Tuning {}, stones = List<Stone>(), spots = List<Spot>()
+  for (bite, slime, post, x, y) in bites {
+    tuning.slime = slime
+    tuning.posts.move(post, point(F64(x) * 4.7, 400.0 + F64(y) * 2.0))
+    for stone in bite {
+      stones.push(Stone.all[stone])
+      spots.push(floor.settle(Stone.all[stone], tuning.pattern()))
+    }
+  }
+
+  expect Floor.lay_again(stones, floor.spells) == (floor, spots)
+}
+
+test "a floor isn't laid from spells that no tail could have gone through" {
+  first = Spell { from: 0, pattern: pattern_of(5, 50) }
+  expect Floor.lay_again([:gold, :gold], [first]) is not none
+  for spells in [
+    List<Spell>(),
+    [Spell { ..first, from: 1 }],
+    [first, Spell { from: 1, pattern: pattern_of(6, 50) }],
+    [Spell { from: 0, pattern: pattern_of(0, 50) }],
+    [Spell { from: 0, pattern: pattern_of(5, 101) }],
+    [Spell { from: 0, pattern: pattern_of(5, 50, at: point(600.0, 200.0)) }],
+  ] {
+    expect Floor.lay_again([:gold, :gold], spells) is none
+  }
 }

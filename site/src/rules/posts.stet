@@ -46,12 +46,18 @@ fn Posts.crowding(self, post: Post, place: Point) -> Point? {
 // petals flatten into plain ripples.
 pub data Swing { aim: Point, petals: Int, depth: Int, curl: Int }
 
+const aiming_ground = ground.floor.inset(130.0)
+
+pub fn Swing.is_in_range(self) -> Bool {
+  aiming_ground.holds(@aim) and 3 <= @petals <= 9 and 0 <= @depth <= 100 and 0 <= @curl <= 100
+}
+
 // A sharper bend at the first post gives more petals, a sharper one at the second makes them
 // deeper, and a longer reach to the third curls them. All three steer the aim.
 pub fn Posts.swing(self) -> Swing {
   (first, second, third) = (@places[0], @places[1], @places[2])
   Swing {
-    aim: ground.floor.inset(130.0).nearest(third + toward(first, second) * 230.0),
+    aim: aiming_ground.nearest(third + toward(first, second) * 230.0),
     petals: 3 + notch(bend(ground.whale_middle, first, second), 0.25, 0.95, 6),
     depth: 10 * notch(bend(first, second, third), 0.12, 0.72, 10),
     curl: 10 * notch(distance(second, third), least_gap + 20.0, 470.0, 10),

@@ -16,6 +16,9 @@ const pitch = 11.0
 // `spread` is extra room between rings. Tiles that are `on_point` lie as diamonds.
 pub data Pattern { swing: Swing, spread: F64, on_point: Bool }
 
+// Whether the dials and posts could have given this.
+pub fn Pattern.is_in_range(self) -> Bool { @swing.is_in_range() and 0.0 <= @spread <= 3.0 }
+
 // A ring runs at `radius` between its petals, and rises `height` further out at their tips.
 data Outline { radius: F64 = 0.0, height: F64 = 0.0, petals: Int = 1, turn: F64 = 0.0 }
 
