@@ -1,9 +1,11 @@
 // The hagfish's two strokes. In the first, knots climb from the tail, and each braces at the neck
 // and pries a load of tiles. In the second, a knot runs back down for each load and flicks it off.
+import json { Json }
 import ./body
+import ./knot { Girth }
 import ./ledger { Ledger }
 import ./train { Knot, Train, fine, has_slid, only_slid }
-import ./tuning { Tuning, speed }
+import ./tuning { Tuning, most_knots, speed }
 
 // A climbing knot braces this far from the head.
 const neck = 34 * fine
@@ -27,6 +29,16 @@ pub type Engine {
   claim if @train.stroke == :prying { @ledger.loads.size == @worked }
   // Every knot that's on its way down has a load to wipe.
   claim if @train.stroke == :wiping { @train.knots.size - @worked <= @ledger.loads.size }
+
+// Reading an engine tests the claims above.
+pub Engine is Json
+
+// Whether it has no more knots or loads than a stroke can, and no load that isn't a bite.
+pub fn Engine.is_in_range(self) -> Bool {
+  @train.knots.size <= most_knots
+    and @ledger.loads.size <= most_knots
+    and @ledger.loads.all(load => 1 <= load.size <= Girth.vast.eight_bite)
+}
 
 pub fn Engine.new(tiles: Size) -> Engine {
   Engine { ledger: Ledger(tiles), train: Train(:prying), worked: 0, strained_ms: 0 }

@@ -73,3 +73,29 @@ test "however it's tuned on the way, every tile ends up on the floor" (
   _ = engine.run_until(greedy, it => it.is_finished() and it.train.knots.is_empty())
   expect engine.ledger.floor.sorted() == List.filled_by(90, tile => tile)
 }
+
+fn Engine.expect_read_back(self) {
+  expect @is_in_range() and json.try_decode<Engine>(json.encode(self)) == self
+}
+
+test "however it's tuned on the way, an engine is read back as it was" (
+  spells: List<(Tie, KnotCount, Slime, u8)>,
+) {
+  var engine = Engine(90)
+  for (tie, knots, slime, ticks) in spells {
+    for _ in 0..Int(ticks) * 3 { engine.tick(Tuning { tie, knots, slime }) }
+
+    engine.expect_read_back()
+  }
+}
+
+test "an engine is read back when each knot was tied as late as it could be" {
+  var engine = Engine(500)
+  for knots in 1..=most_knots {
+    engine.tick(Tuning { ..greedy, knots })
+    _ = engine.run_until(Tuning { ..greedy, knots }, it => it.train.has_run_off())
+  }
+
+  expect engine.train.knots.size == most_knots and engine.train.knots[0].start < -10_000 * fine
+  engine.expect_read_back()
+}

@@ -1,4 +1,5 @@
 // The knots that the hagfish can tie, and the shape of each.
+import json { Json }
 import ../shapes/curve
 import ../shapes/plane { point }
 import ./body { Mark }
@@ -17,7 +18,7 @@ pub table Girth | label: Str | percent: Int | simple_bite: Int | eight_bite: Int
   vast          | "Vast"     | 130          | 24               | 36
 }
 
-pub data Tie { kind: Kind, girth: Girth }
+pub data Tie is Json { kind: Kind, girth: Girth }
 
 pub fn Tie.scale(self) -> F64 { F64(@girth.percent) / 100.0 }
 

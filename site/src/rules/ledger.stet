@@ -1,4 +1,5 @@
 // Where every tile is. A tile is known by its number, from 0 up to the total.
+import json { Json }
 
 pub type Ledger {
   pub readonly total: Size,
@@ -23,6 +24,30 @@ pub fn Ledger.new(total: Size) -> Ledger {
   for next in 0..total { picture.push(next) }
 
   Ledger { total, picture, loads: [], floor: [] }
+}
+
+// A ledger's lists as they're kept between visits, which may have been damaged since.
+pub data Lists is Json { picture: List<Int>, loads: List<List<Int>>, floor: List<Int> }
+
+pub Ledger is StandIn {
+  fn stand_in(self) -> Lists { Lists { picture: @picture, loads: @loads, floor: @floor } }
+
+  fn from_stand_in(take lists: Lists) -> Ledger? {
+    var tiles = lists.picture + lists.floor
+    for i, load in lists.loads {
+      invariant every tile: Int {
+        tiles.count_of(tile)
+          == lists.picture.count_of(tile)
+            + lists.floor.count_of(tile)
+            + lists.loads[..i].sum(done => done.count_of(tile))
+      }
+
+      tiles.extend(load)
+    }
+
+    if tiles.sorted() != Ledger(tiles.size).picture { return none }
+    Ledger { total: tiles.size, picture: lists.picture, loads: lists.loads, floor: lists.floor }
+  }
 }
 
 pub data Tally { in_picture: Int, on_animal: Int, on_floor: Int }

@@ -1,5 +1,6 @@
 // The knots of one stroke of the engine. They're tied at one end of the body, slide along it
 // together, and come undone only by running off the other end.
+import json { Json }
 import ./body
 import ./knot { Tie }
 
@@ -13,9 +14,10 @@ pub const gap = 130 * fine
 const margin = 120 * fine
 
 pub type Stroke = prying | wiping
+pub Stroke is Json
 
 // `start` is how far the knot's nearer end is from the head.
-pub data Knot { tie: Tie, start: Int }
+pub data Knot is Json { tie: Tie, start: Int }
 
 pub fn Knot.end(self) -> Int { @start + @tie.length() * fine }
 
@@ -40,6 +42,31 @@ fn is_behind(stroke: Stroke, knot: Knot, leader: Knot) -> Bool {
 }
 
 pub fn Train.new(stroke: Stroke) -> Train { Train { stroke, knots: [] } }
+
+// Even if each knot of a stroke is tied as late as it can be, the first never gets this far.
+const furthest = 20_000 * fine
+
+pub Train is StandIn {
+  fn stand_in(self) -> (Stroke, List<Knot>) { (@stroke, @knots) }
+
+  fn from_stand_in(take kept: (Stroke, List<Knot>)) -> Train? {
+    (stroke, knots) = kept
+    var train = Train(stroke)
+    for knot in knots {
+      if knot.start < -furthest or knot.start > furthest { return none }
+      has_come_on = match stroke {
+        :prying => knot.start <= body.length * fine + margin
+        :wiping => knot.end() >= -margin
+      }
+
+      if not has_come_on { return none }
+      if train.knots.last() is some(leader) and not is_behind(stroke, knot, leader) { return none }
+      train.knots.push(knot)
+    }
+
+    train
+  }
+}
 
 // Whether none of the knot is on the body.
 pub fn Knot.is_off(self) -> Bool { @end() <= 0 or @start >= body.length * fine }
