@@ -1,8 +1,9 @@
 // The way that the body would lie if it had no knots: from the mouth, round the outside of each
 // post, and then in a coil about the rosette that it's laying. The coil takes up any slack.
+import json { Json }
 import math { pi }
 import ../shapes/curve
-import ../shapes/plane { Point, angle_of, distance, heading, toward, turn_between }
+import ../shapes/plane { Point, angle_of, distance, heading, is_angle, toward, turn_between }
 import ./ground
 import ./posts { Posts }
 
@@ -34,6 +35,14 @@ data Coil { middle: Point, entry: F64 }
 
 // There's a stop for the mouth, and one for each post.
 pub type Route { stops: List<Stop>, coil: Coil }
+pub Route is Json
+
+pub fn Route.is_in_range(self) -> Bool {
+  @stops.size == posts.count + 1
+    and @stops.all(stop => ground.seabed.holds(stop.at) and stop.way.length() < 1.001)
+    and ground.seabed.holds(@coil.middle)
+    and is_angle(@coil.entry)
+}
 
 pub fn Route.new(mouth: Point, winding: Posts, rosette: Point) -> Route {
   coil = coil_round(winding.places[posts.count - 1], rosette)

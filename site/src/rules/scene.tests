@@ -223,3 +223,56 @@ test "every bite of the whale is one piece at the mouth, and is full unless the 
     make(any_change(edit rng), edit tuning)
   }
 }
+
+fn Scene.read_back(self) -> Scene {
+  memo = json.try_decode<Memo>(json.encode(@memo())) else panic("the memo should be read")
+  Scene.recall(@picture, memo) else panic("the scene should be recalled")
+}
+
+// A recalled scene differs only in the journeys of the tiles that had landed before the last.
+fn expect_same(recalled: Scene, scene: Scene) {
+  recent = max(scene.landed() - Int(scene.landed() == scene.throws.size), 0)
+  expect Scene { ..recalled, throws: scene.throws } == scene
+  expect recalled.throws.map(throw => throw.to) == scene.throws.map(throw => throw.to)
+  expect recalled.throws[recent..] == scene.throws[recent..]
+  expect recalled.landed() == scene.landed() and recalled.body() == scene.body()
+}
+
+test "a scene that's recalled after each random change goes on just as one that never was" {
+  set_time_limit(120s)
+  var rng = random.new(each(1, 2, 3)), tuning = Tuning {}
+  var scene = Scene(whale.lay([point(500.0, 200.0)]), tuning)
+  var recalled = scene.read_back()
+  while scene.landed() < 1818 {
+    make(any_change(edit rng), edit tuning)
+    (is_paused, ms) = (rng.below(4) == 0, rng.below(8000))
+    if is_paused {
+      scene.follow_posts(ms, tuning)
+      recalled.follow_posts(ms, tuning)
+    } else {
+      scene.advance(ms, tuning)
+      recalled.advance(ms, tuning)
+    }
+
+    recalled = recalled.read_back()
+    expect_same(recalled, scene)
+  }
+}
+
+test "a scene is recalled in every frame of two whole cycles" {
+  tuning = Tuning { tie: Tie { kind: :figure_eight, girth: :vast }, knots: 5, slime: 10 }
+  var scene = Scene(slab(), tuning)
+  while scene.landed() < 210 {
+    scene.advance(64, tuning)
+    expect_same(scene.read_back(), scene)
+  }
+}
+
+test "a memo isn't recalled if its floor would come out differently, or it's of another picture" {
+  var scene = Scene(slab(), Tuning {})
+  scene.advance(30_000, Tuning {})
+  var memo = scene.memo()
+  expect Scene.recall(slab(), memo) is not none and Scene.recall(whale.lay([]), memo) is none
+  memo.spells[0].pattern.swing.petals += 1
+  expect Scene.recall(slab(), memo) is none
+}

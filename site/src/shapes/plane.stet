@@ -14,6 +14,9 @@ pub fn heading(angle: F64) -> Point { point(angle.cos(), angle.sin()) }
 
 pub fn angle_of(vector: Point) -> F64 { vector.y.atan2(vector.x) }
 
+// Angles wind up as things turn, but far beyond this they'd be too coarse to have a sine.
+pub fn is_angle(radians: F64) -> Bool { radians.abs() <= 1e12 }
+
 // The smallest turn that leads from one angle to another.
 pub fn turn_between(from: F64, to: F64) -> F64 { angle_of(heading(to - from)) }
 
