@@ -6,16 +6,11 @@ import ./rules/picture { Picture }
 import ./rules/posts { Post }
 import ./rules/scene { Scene }
 import ./rules/tuning { Tuning }
+import ./rules/work { Pace }
 import ./shapes/plane { Point, point }
 
 // How many tiles are on the floor when the page opens.
 const head_start = 96
-
-pub table Pace | label: Str | rate: Size {
-  still        | "Pause"    | 0
-  slow         | "Run"      | 1
-  hurried      | "Hurry"    | 4
-}
 
 // This only stands in until `open` has run, which is before anything is drawn.
 const no_scene = Scene(Picture { tiles: [], soft_spots: [] }, Tuning {})

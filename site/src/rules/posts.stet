@@ -1,4 +1,5 @@
 // The three posts that the body winds around, and how they bend the tail's swing.
+import json { Json }
 import math { pi }
 import ../shapes/plane { Area, Point, distance, point, toward }
 import ./ground
@@ -19,6 +20,9 @@ pub type Posts { pub readonly places: List<Point> }
   claim @places.size == count
   claim every place in @places { yard.holds(place) }
 
+// Reading posts tests the claims above.
+pub Posts is Json
+
 pub fn Posts.new() -> Posts {
   Posts { places: [point(370.0, 455.0), point(580.0, 500.0), point(520.0, 665.0)] }
 }
@@ -32,6 +36,14 @@ pub fn Posts.move(edit self, post: Post, to: Point) {
   }
 
   if yard.holds(place) and @crowding(post, place) is none { @places[post] = place }
+}
+
+pub fn Posts.are_apart(self) -> Bool {
+  for post, place in @places {
+    if @crowding(post, place) is not none { return false }
+  }
+
+  true
 }
 
 fn Posts.crowding(self, post: Post, place: Point) -> Point? {

@@ -9,7 +9,7 @@ import ./tile { Stone, Tile }
 import ./tuning { KnotCount, Slime }
 
 // 21 columns and 10 rows of tiles.
-fn slab() -> Picture {
+pub fn slab() -> Picture {
   homes = Area { left: 400.0, top: 150.0, right: 600.0, bottom: 240.0 }.grid(10.0)
   tiles = List.filled_by(homes.size, i => {
     Tile { home: Spot { at: homes[i], angle: 0.0 }, stone: Stone.all[i % 4] }

@@ -1,7 +1,8 @@
 import browser
 import icons { Icon }
 import widgets/dialog
-import ../world { Pace }
+import ../rules/work { Pace }
+import ../world
 import ./keepsake
 
 action start_over() {
