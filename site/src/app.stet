@@ -3,13 +3,18 @@ import ./rules/scene { Scene }
 import ./views/account { Account }
 import ./views/buttons { Buttons }
 import ./views/dials { Dials }
+import ./views/notices { Notices }
 import ./views/stage { Stage }
 import ./world
 
 // A new scene is the one thing that takes tiles back from the floor, so the visitor is asked first.
 claim before world.start_over() { dialog.confirm returned true }
 claim never uses Scene.new except [world.open, world.start_over]
+
+// The opening scene and kept work would take tiles back too, so they're only for opening the page.
 claim never uses world.opening_scene except [world.open]
+claim never uses Scene.recall except [world.open]
+claim never uses Storage.get except [world.open]
 
 view Page() {
   <main class="dark">
@@ -21,6 +26,7 @@ view Page() {
           "A hagfish is taking a whale apart. Drag the posts to shape what it lays down, or press the whale to choose where it eats."
         </p>
       </header>
+      <Notices/>
       <Dials/>
       <Account/>
       <Buttons/>

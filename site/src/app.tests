@@ -142,8 +142,9 @@ test "carried tiles ride on the body, and move toward the tail as they're wiped"
   }
 }
 
-test "the browser asks before a reload wipes out a rosette that the visitor has shaped" {
+test "the browser asks before a reload wipes out a shaped rosette that isn't being kept" {
   tab = open_page()
+  tab.set_storage_full(true)
   tab.click("Figure eight")
   tab.click("Hurry")
   wait(4s)
@@ -152,9 +153,9 @@ test "the browser asks before a reload wipes out a rosette that the visitor has 
   expect tab.browser_messages() == ["Leave site?"]
 }
 
-type Adjustment = nothing | kind | size | knots | slime | post | lure | undone
+pub type Adjustment = nothing | kind | size | knots | slime | post | lure | undone
 
-fn adjust(tab: BrowserTab, adjustment: Adjustment) {
+pub fn adjust(tab: BrowserTab, adjustment: Adjustment) {
   match adjustment {
     :nothing => tab.click("Pause")
     :kind => tab.click("Figure eight")
@@ -171,10 +172,11 @@ fn adjust(tab: BrowserTab, adjustment: Adjustment) {
   }
 }
 
-test "the page asks before it's left after any adjustment, and not if it's only been watched" {
+test "a page that isn't being kept asks before it's left after any adjustment, and only then" {
   set_time_limit(120s)
   adjustment = each(Adjustment.all)
   tab = open_page()
+  tab.set_storage_full(true)
   adjust(tab, adjustment)
   wait(500ms)
   tab.reload()

@@ -3,8 +3,8 @@ import test_tabs { BrowserTab, becomes_true, css, open_tab }
 import ./shapes/plane { Point, point }
 
 // Every frame has to be simulated, so these tests use few.
-pub fn open_page() -> BrowserTab {
-  tab = open_tab("/")
+pub fn open_page(browser: Str = "tab") -> BrowserTab {
+  tab = open_tab("/", browser: browser)
   tab.set_frame_rate(4)
   tab
 }

@@ -1,28 +1,32 @@
 // The page's state: how the hagfish is tuned, and how far it has got.
 import router
+import ./keeper
 import ./mosaics/face
 import ./mosaics/whale
+import ./rules/body { Body }
 import ./rules/picture { Picture }
 import ./rules/posts { Post }
 import ./rules/scene { Scene }
 import ./rules/tuning { Tuning }
-import ./rules/work { Pace }
+import ./rules/work { Pace, Work }
 import ./shapes/plane { Point, point }
 
-// How many tiles are on the floor when the page opens.
+// How many tiles are on the floor when a first visit opens.
 const head_start = 96
+
+// The longest that a running page goes without being kept.
+const keeping_interval = 1s
 
 // This only stands in until `open` has run, which is before anything is drawn.
 const no_scene = Scene(Picture { tiles: [], soft_spots: [] }, Tuning {})
 
 pub var tuning = Tuning {}
 pub var scene = no_scene
+pub var pace = Pace.slow
+pub var was_unreadable = false
 
-pub var pace: Pace = if Window.matches_media("(prefers-reduced-motion: reduce)") {
-  :still
-} else {
-  :slow
-}
+// The floor remembers an adjustment that's been undone, so this never turns false again.
+var has_been_tuned = false
 
 // The scene changes in every frame. These seldom do, so a view that reads them is seldom redrawn.
 pub live picture = @scene.picture
@@ -38,15 +42,27 @@ pub live body = @scene.body()
 var is_open = false
 
 // This is a task, and not the scene's first value, because nothing can call a task. So app.stet can
-// claim that the opening scene is only made here.
+// claim that only this makes the opening scene or brings back kept work.
 task open {
   run while not @is_open
 
   @is_open = true
-  @scene = opening_scene(whale.lay(face.eyes))
+  whole = whale.lay(face.eyes)
+  earlier = keeper.earlier_work()
+  if earlier is some(text) and Work.read(text, whole) is some((kept, recalled)) {
+    @scene = recalled
+    @tuning = kept.tuning
+    @pace = kept.pace
+    @has_been_tuned = kept.has_been_tuned
+  } else {
+    @scene = opening_scene(whole)
+    @was_unreadable = earlier is not none
+  }
+
+  if Window.matches_media("(prefers-reduced-motion: reduce)") { @pace = :still }
 }
 
-// The page opens on work that's under way: a rosette has been begun, and the next few bites will
+// A first visit opens on work that's under way: a rosette has been begun, and the next few bites will
 // reach an eye.
 fn opening_scene(picture: Picture) -> Scene {
   claim identical(result.picture, picture)
@@ -82,17 +98,36 @@ task run {
   }
 }
 
-// The floor remembers an adjustment that's been undone, so this never turns false again.
-var has_been_tuned = false
-
 task notice_tuning {
   run while @tuning != Tuning {}
 
   @has_been_tuned = true
 }
 
+// In a pause, the body still has to settle round the posts.
+live paused_body: Body? = if @pace == :still { @body } else { none }
+
+// A tab can go without warning, so each of these changes is kept before it's drawn.
+task keep_up {
+  restart on @tuning, @pace, @landed, @paused_body
+
+  loop {
+    keep()
+    await sleep(keeping_interval)
+  }
+}
+
+fn keep() {
+  keeper.keep(Work {
+    scene: @scene.memo(),
+    tuning: @tuning,
+    pace: @pace,
+    has_been_tuned: @has_been_tuned,
+  })
+}
+
 task guard_the_floor {
-  run while @has_been_tuned
+  run while @has_been_tuned and keeper.standing != :kept
 
   await router.ask_before_leaving("Leave, and lose your rosettes?")
 }
@@ -103,6 +138,7 @@ pub fn set_pace(pace: Pace) { @pace = pace }
 pub fn start_over() {
   @tuning.lure = none
   @scene = Scene(@picture, @tuning)
+  keep()
 }
 
 pub fn retune(tuning: Tuning) { @tuning = tuning }

@@ -1,0 +1,218 @@
+import json
+import test_tabs { BrowserTab, becomes_true, css, open_blank_tab, role, wait }
+import ./reading {
+  drawn, drawn_body, figures, finish_whale, open_page, paths_in, press_at, set_greedy, tiles_in,
+}
+import ./views/stage { is_clear, post_places }
+
+with test_tabs
+
+const unreadable = "Your earlier work couldn't be read, so this is a fresh start."
+const refused = "This work isn't being kept, since the browser's storage is full or turned off."
+
+fn notices(tab: BrowserTab) -> List<Text> { tab.texts(css(".notices p")) }
+
+fn kept_text(tab: BrowserTab) -> Text {
+  tab.stored(:local, work_key) else panic("the work should be kept")
+}
+
+// Opens the page in a browser of its own, in which only this has been kept.
+fn open_on(text: Str, browser: Str) -> BrowserTab {
+  tab = open_blank_tab(browser: browser)
+  tab.store(:local, work_key, text)
+  tab.set_frame_rate(4)
+  tab.visit("/")
+  tab
+}
+
+fn is_pace(tab: BrowserTab, pace: Str) -> Bool { tab.attribute(pace, "aria-pressed") == "true" }
+
+fn settings(tab: BrowserTab) -> (List<Text>, Bool, List<Text?>, List<Text?>) {
+  has_lure = tab.count(css(".lure")) == 1
+  lure = if has_lure { ["cx", "cy"].map(name => tab.attribute(css(".lure"), name)) } else { [] }
+  (tab.texts(css(".dial small")), tab.is_checked("Figure eight"), post_places(tab), lure)
+}
+
+// The body, and every tile and open spot, as they're drawn.
+fn drawing(tab: BrowserTab) -> List<Text?> {
+  tiles = [".in-picture", ".carried", ".drifting", ".settled"].flat_map(it => paths_in(tab, it))
+  lines = [".stage .hagfish .slime", ".promised", ".forecast", ".loosened"]
+  tiles.map(path => some(path)) + lines.map(line => tab.attribute(css(line), "d"))
+}
+
+test "with nothing kept, the page opens 96 tiles in, with no notice" {
+  tab = open_page()
+  expect figures(tab) == [1722, 0, 96] and notices(tab) == []
+}
+
+test "a paused page comes back exactly, and ends as one that was never reloaded" {
+  set_time_limit(120s)
+  tabs = [open_page(), open_page(browser: "other")]
+  expect becomes_true(10s, () => tabs.all(tab => figures(tab) == [1698, 24, 96]))
+  for tab in tabs { tab.click("Pause") }
+
+  wait(1s)
+  before = drawing(tabs[0])
+  tabs[0].reload()
+  expect tabs[0].browser_messages() == [] and notices(tabs[0]) == []
+  expect is_pace(tabs[0], "Pause") and figures(tabs[0]) == [1698, 24, 96]
+  expect drawing(tabs[0]) == before
+
+  for tab in tabs { set_greedy(tab) }
+
+  wait(50s)
+  expect drawn(tabs[0]) == [0, 0, 1818]
+  expect paths_in(tabs[0], ".settled") == paths_in(tabs[1], ".settled")
+}
+
+test "a tab that goes without warning comes back with its settings, and each tile that landed" {
+  set_time_limit(120s)
+  tab = open_page()
+  set_greedy(tab)
+  tab.point_at(css("#water"), 520.0, 665.0)
+  tab.pointer_down()
+  tab.point_at(css("#water"), 300.0, 760.0)
+  tab.pointer_up()
+  press_at(tab, 1000.0, 130.0)
+  expect becomes_true(30s, () => figures(tab)[2] >= 700 and tiles_in(tab, ".settled").size >= 700)
+
+  // The first tab is still open, so it has had no chance to tidy up.
+  (landed, was, text) = (tiles_in(tab, ".settled"), settings(tab), kept_text(tab))
+  later = open_on(text, "later")
+  expect settings(later) == was and was.3.size == 2 and is_pace(later, "Hurry")
+  expect tiles_in(later, ".settled") == landed and drawn(later).sum() == 1818
+}
+
+test "in every frame, what's kept has each tile that has landed, and is at most a second old" {
+  set_time_limit(120s)
+  tab = open_page()
+  tab.set_frame_rate(20)
+  tab.click("Hurry")
+  opened_ms = json.decode<Work>(kept_text(tab)).scene.now_ms
+  for frame in 1..=80 {
+    wait(50ms)
+    memo = json.decode<Work>(kept_text(tab)).scene
+    adrift = memo.journeys.count(journey => journey.lands_ms > memo.now_ms)
+    expect memo.engine.ledger.floor.size - adrift == tiles_in(tab, ".settled").size
+    expect memo.now_ms - opened_ms >= 4 * (frame * 50 - 1100)
+  }
+
+  expect tiles_in(tab, ".settled").size == 120
+}
+
+test "while the body follows a post in a pause, what's kept is what's drawn" {
+  tab = open_page()
+  tab.click("Pause")
+  still = drawn_body(tab)
+  for _ in 0..8 { tab.press_in(css(".post:nth-child(1 of .post)"), "left") }
+
+  wait(250ms)
+  before = drawing(tab)
+  expect drawn_body(tab) != still and drawing(open_on(kept_text(tab), "later")) == before
+}
+
+test "no time passes while the page is closed" {
+  tab = open_page()
+  expect becomes_true(10s, () => figures(tab) == [1698, 24, 96])
+  wait(1s)
+  tab.close()
+  wait(1h)
+  later = open_page()
+  wait(1s)
+  expect figures(later) == [1698, 24, 96] and is_pace(later, "Run")
+}
+
+test "someone who has asked for less motion comes back to their work paused" {
+  tab = open_page()
+  tab.click("Hurry")
+  wait(4s)
+  tab.set_reduced_motion(true)
+  tab.reload()
+  expect is_pace(tab, "Pause") and figures(tab)[2] == 120
+}
+
+test "a finished floor comes back finished and clear, until it's started over" {
+  set_time_limit(120s)
+  tab = open_page()
+  posts = post_places(tab)
+  finish_whale(tab)
+  wait(5s)
+  floor = paths_in(tab, ".settled")
+  for is_asked in [false, true] {
+    if is_asked {
+      tab.click("Start over")
+      tab.click("Cancel")
+    }
+
+    expect is_clear(tab)
+    tab.reload()
+    expect is_clear(tab) and figures(tab) == [0, 0, 1818] and paths_in(tab, ".settled") == floor
+  }
+
+  tab.click("Pause")
+  tab.click("Start over")
+  tab.click("Mend it")
+  tab.reload()
+  expect figures(tab) == [1818, 0, 0] and drawn(tab) == [1818, 0, 0]
+  expect tab.is_visible(css(".stage .hagfish")) and post_places(tab) == posts
+  expect tab.browser_messages() == []
+}
+
+type Damage = halved | emptied | tile_twice | strange_tile | extra_tile | tangled
+
+fn damaged(text: Str, damage: Damage) -> Text {
+  engine = json.decode<Work>(text).scene.engine
+  (first, laid) = (engine.ledger.picture[0], engine.ledger.floor[0])
+  knots = engine.train.knots
+  match damage {
+    :halved => text.first_bytes(text.size / 2)
+    :emptied => ""
+    :tile_twice => text.replace("\"picture\":[{first},", "\"picture\":[{laid},")
+    :strange_tile => text.replace("\"picture\":[{first},", "\"picture\":[1818,")
+    :extra_tile => text.replace("\"picture\":[", "\"picture\":[1818,")
+    :tangled => text.replace("\"start\":{knots[1].start}", "\"start\":{knots[0].start + 9000}")
+  }
+}
+
+test "none of any damaged work is used, and the panel says that it couldn't be read" {
+  set_time_limit(120s)
+  tab = open_page()
+  tab.type("Slime", "9")
+  expect becomes_true(10s, () => figures(tab)[1] == 12)
+  tab.click("Pause")
+  text = kept_text(tab)
+  expect notices(open_on(text, "sound")) == []
+
+  for damage in Damage.all {
+    later = open_on(damaged(text, damage), damage.name)
+    expect figures(later) == [1722, 0, 96] and notices(later) == [unreadable]
+    expect later.value("Slime") == "4" and is_pace(later, "Run")
+    later.reload()
+    expect notices(later) == []
+    later.close()
+  }
+}
+
+test "with storage full, the hagfish works on, the panel says so, and the browser asks" {
+  tab = open_page()
+  tab.set_storage_full(true)
+  tab.type("Slime", "9")
+  expect notices(tab) == [refused]
+  wait(10s)
+  expect figures(tab)[2] == 120 and notices(tab) == [refused]
+  tab.reload()
+  expect tab.browser_messages() == ["Leave site?"]
+}
+
+test "once storage has room again, even a paused page is kept, and the browser doesn't ask" {
+  tab = open_page()
+  tab.click("Pause")
+  tab.set_storage_full(true)
+  tab.type("Slime", "9")
+  wait(5s)
+  tab.set_storage_full(false)
+  wait(1.5s)
+  expect notices(tab) == []
+  tab.reload()
+  expect tab.browser_messages() == [] and tab.value("Slime") == "9"
+}
