@@ -1,4 +1,5 @@
 import widgets/dialog
+import ./keeper
 import ./rules/scene { Scene }
 import ./views/account { Account }
 import ./views/buttons { Buttons }
@@ -14,7 +15,7 @@ claim never uses Scene.new except [world.open, world.start_over]
 // The opening scene and kept work would take tiles back too, so they're only for opening the page.
 claim never uses world.opening_scene except [world.open]
 claim never uses Scene.recall except [world.open]
-claim never uses Storage.get except [world.open]
+claim never uses Storage.get except [world.open, keeper.take_over, keeper.keep]
 
 view Page() {
   <main class="dark">

@@ -1,5 +1,6 @@
 import json
 import test_tabs { BrowserTab, becomes_true, css, open_blank_tab, role, wait }
+import ./app { Adjustment, adjust }
 import ./reading {
   drawn, drawn_body, figures, finish_whale, open_page, paths_in, press_at, set_greedy, tiles_in,
 }
@@ -9,6 +10,7 @@ with test_tabs
 
 const unreadable = "Your earlier work couldn't be read, so this is a fresh start."
 const refused = "This work isn't being kept, since the browser's storage is full or turned off."
+const displaced = "This work isn't being kept, since another tab has taken over. Adjust anything here to keep this instead."
 
 fn notices(tab: BrowserTab) -> List<Text> { tab.texts(css(".notices p")) }
 
@@ -24,6 +26,8 @@ fn open_on(text: Str, browser: Str) -> BrowserTab {
   tab.visit("/")
   tab
 }
+
+fn drifting(tab: BrowserTab) -> Int { tab.count(css(".drifting path")) }
 
 fn is_pace(tab: BrowserTab, pace: Str) -> Bool { tab.attribute(pace, "aria-pressed") == "true" }
 
@@ -215,4 +219,93 @@ test "once storage has room again, even a paused page is kept, and the browser d
   expect notices(tab) == []
   tab.reload()
   expect tab.browser_messages() == [] and tab.value("Slime") == "9"
+}
+
+test "a second tab opens on the first's floor, and its work is kept while the first runs on" {
+  set_time_limit(120s)
+  first = open_page()
+  set_greedy(first)
+  expect becomes_true(20s, () => figures(first)[2] >= 300 and drifting(first) == 0)
+  second = open_page()
+  expect paths_in(second, ".settled") == paths_in(first, ".settled")
+
+  second.type("Slime", "1")
+  second.click("Pause")
+  (paused_at, floor) = (figures(second), paths_in(second, ".settled"))
+  expect becomes_true(20s, () => figures(first)[2] >= 500 and drifting(first) == 0)
+  expect first.value("Slime") == "10" and is_pace(first, "Hurry") and notices(first) == [displaced]
+  expect figures(second) == paused_at and notices(second) == []
+
+  second.close()
+  wait(2s)
+  first.close()
+  third = open_page()
+  expect third.value("Slime") == "1" and is_pace(third, "Pause") and notices(third) == []
+  expect figures(third) == paused_at and paths_in(third, ".settled") == floor
+}
+
+test "any adjustment takes over from another tab, and changes nothing that it shows" {
+  set_time_limit(120s)
+  adjustment = each(Adjustment.all)
+  first = open_page()
+  second = open_page()
+  second.click("Pause")
+  second.click("Start over")
+  second.click("Mend it")
+  was = settings(second)
+  expect notices(first) == [displaced]
+
+  adjust(first, adjustment)
+  wait(250ms)
+  expect figures(first) == [1722, 0, 96]
+  expect figures(second) == [1818, 0, 0] and settings(second) == was
+  (keeping, other) = if adjustment == :nothing { (second, first) } else { (first, second) }
+  expect notices(keeping) == [] and notices(other) == [displaced]
+  later = open_on(kept_text(first), "later")
+  expect figures(later) == figures(keeping) and settings(later) == settings(keeping)
+}
+
+test "Start over takes over from another tab, whose adjusted page then asks before it's left" {
+  first = open_page()
+  second = open_page()
+  second.type("Slime", "9")
+  first.click("Start over")
+  first.click("Mend it")
+  expect notices(first) == [] and notices(second) == [displaced]
+  expect figures(second) == [1722, 0, 96]
+  second.reload()
+  expect second.browser_messages() == ["Leave site?"]
+  expect figures(second) == [1818, 0, 0] and second.value("Slime") == "4"
+}
+
+test "a write that crosses with a tab's taking over is put right at once" {
+  first = open_page()
+  stale = kept_text(first)
+  second = open_page()
+  second.click("Pause")
+  second.type("Slime", "9")
+  second.store(:local, work_key, stale)
+  expect json.decode<Work>(kept_text(second)).tuning.slime == 9 and second.value("Slime") == "9"
+}
+
+test "a tab that didn't hear of another's taking over still leaves its work alone" {
+  tab = open_page()
+  tab.store(:local, turn_key, "another tab's", is_heard: false)
+  tab.store(:local, work_key, "another tab's", is_heard: false)
+  wait(3s)
+  expect kept_text(tab) == "another tab's" and notices(tab) == [displaced]
+}
+
+test "a tab that opened while storage was full takes over once there's room" {
+  first = open_page()
+  first.set_storage_full(true)
+  second = open_blank_tab()
+  second.set_storage_full(true)
+  second.set_frame_rate(4)
+  second.visit("/")
+  expect notices(second) == [refused]
+  for tab in [first, second] { tab.set_storage_full(false) }
+
+  wait(1.5s)
+  expect notices(second) == [] and notices(first) == [displaced]
 }

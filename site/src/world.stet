@@ -1,5 +1,6 @@
 // The page's state: how the hagfish is tuned, and how far it has got.
 import router
+import storage
 import ./keeper
 import ./mosaics/face
 import ./mosaics/whale
@@ -104,6 +105,16 @@ task notice_tuning {
   @has_been_tuned = true
 }
 
+// This runs as the page opens, too.
+task take_over {
+  restart on @tuning
+
+  keeper.take_over()
+}
+
+// Another tab may have taken over, or written once more before it heard that this one had.
+live other_tabs = storage.watch(keeper.key_prefix, on.outside_change: keep())
+
 // In a pause, the body still has to settle round the posts.
 live paused_body: Body? = if @pace == :still { @body } else { none }
 
@@ -138,6 +149,7 @@ pub fn set_pace(pace: Pace) { @pace = pace }
 pub fn start_over() {
   @tuning.lure = none
   @scene = Scene(@picture, @tuning)
+  keeper.take_over()
   keep()
 }
 

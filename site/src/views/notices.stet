@@ -13,6 +13,9 @@ pub view Notices() {
       :refused => <p class="alert warning">
         "This work isn't being kept, since the browser's storage is full or turned off."
       </p>
+      :displaced => <p class="alert warning">
+        "This work isn't being kept, since another tab has taken over. Adjust anything here to keep this instead."
+      </p>
     }
   </div>
 }
