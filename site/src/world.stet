@@ -63,8 +63,8 @@ task open {
   if Window.matches_media("(prefers-reduced-motion: reduce)") { @pace = :still }
 }
 
-// A first visit opens on work that's under way: a rosette has been begun, and the next few bites will
-// reach an eye.
+// A first visit opens on work that's under way: a rosette has been begun, and the next few bites
+// will reach an eye.
 fn opening_scene(picture: Picture) -> Scene {
   claim identical(result.picture, picture)
 

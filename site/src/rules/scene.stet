@@ -285,6 +285,18 @@ pub fn Scene.recall(picture: Picture, memo: Memo) -> Scene? {
   }
 }
 
+// A scene that comes back has each tile and knot where it was, and no time has passed. A tile that
+// had landed isn't adrift again.
+pub proof fn comes_back(scene: Scene) {
+  claim if Scene.recall(scene.picture, scene.memo()) is some(back) {
+    identical(back.engine, scene.engine)
+      and back.now_ms == scene.now_ms
+      and every i, throw in scene.throws {
+        (back.throws[i].lands_ms <= back.now_ms) == (throw.lands_ms <= scene.now_ms)
+      }
+  }
+}
+
 fn Memo.is_in_range(self, picture: Picture) -> Bool {
   ledger = @engine.ledger
   @engine.is_in_range()
@@ -309,6 +321,8 @@ fn Journey.is_in_range(self, now_ms: Int, tiles: Size) -> Bool {
 }
 
 fn land_in_order(journeys: [Journey]) -> Bool {
+  claim result == every i in 1..journeys.size { journeys[i - 1].lands_ms < journeys[i].lands_ms }
+
   for i in 1..journeys.size {
     if journeys[i - 1].lands_ms >= journeys[i].lands_ms { return false }
   }
