@@ -14,12 +14,19 @@ pub type Standing = kept | refused | displaced
 
 pub var standing = Standing.kept
 
+// This is here so that no other file can set it back, and have the page open a second time.
+pub var has_opened = false
+
 var ticket = ""
 
 // Whose turn it was when this tab last took over. Storage may be too full to say so at once.
 var ousted: Text? = none
 
-pub fn earlier_work() -> Text? { Storage.get(:local, work_key) }
+// Gives what an earlier visit kept.
+pub fn open() -> Text? {
+  @has_opened = true
+  Storage.get(:local, work_key)
+}
 
 // Makes it this tab's turn, from the next `keep` on.
 pub fn take_over() {

@@ -4,13 +4,14 @@ import ./app { Adjustment, adjust }
 import ./reading {
   drawn, drawn_body, figures, finish_whale, open_page, paths_in, press_at, set_greedy, tiles_in,
 }
+import ./rules/work { finished_work }
 import ./views/stage { is_clear, post_places }
 
 with test_tabs
 
 const unreadable = "Your earlier work couldn't be read, so this is a fresh start."
 const refused = "This work isn't being kept, since the browser's storage is full or turned off."
-const displaced = "This work isn't being kept, since another tab has taken over. Adjust anything here to keep this instead."
+const displaced = "This work isn't being kept, since another tab has taken over. Move a dial or a post to keep it instead."
 
 fn notices(tab: BrowserTab) -> List<Text> { tab.texts(css(".notices p")) }
 
@@ -308,4 +309,19 @@ test "a tab that opened while storage was full takes over once there's room" {
 
   wait(1.5s)
   expect notices(second) == [] and notices(first) == [displaced]
+}
+
+test "no adjustment of a finished floor brings in the work that another tab has kept" {
+  set_time_limit(120s)
+  first = open_on(finished_work(), "tab")
+  floor = paths_in(first, ".settled")
+  second = open_page()
+  for adjustment in [Adjustment.lure, :kind, :size, :knots, :slime, :nothing] {
+    second.click("Start over")
+    second.click("Mend it")
+    expect notices(first) == [displaced]
+    adjust(first, adjustment)
+    wait(1s)
+    expect figures(first) == [0, 0, 1818] and paths_in(first, ".settled") == floor
+  }
 }

@@ -40,16 +40,13 @@ pub live pattern = @tuning.pattern()
 
 pub live body = @scene.body()
 
-var is_open = false
-
 // This is a task, and not the scene's first value, because nothing can call a task. So app.stet can
 // claim that only this makes the opening scene or brings back kept work.
 task open {
-  run while not @is_open
+  run while not keeper.has_opened
 
-  @is_open = true
   whole = whale.lay(face.eyes)
-  earlier = keeper.earlier_work()
+  earlier = keeper.open()
   if earlier is some(text) and Work.read(text, whole) is some((kept, recalled)) {
     @scene = recalled
     @tuning = kept.tuning

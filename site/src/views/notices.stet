@@ -14,7 +14,7 @@ pub view Notices() {
         "This work isn't being kept, since the browser's storage is full or turned off."
       </p>
       :displaced => <p class="alert warning">
-        "This work isn't being kept, since another tab has taken over. Adjust anything here to keep this instead."
+        "This work isn't being kept, since another tab has taken over. Move a dial or a post to keep it instead."
       </p>
     }
   </div>
