@@ -1,3 +1,4 @@
+import random
 import ../mosaics/whale
 import ../shapes/plane { point }
 import ./knot { Tie }
@@ -108,6 +109,28 @@ test "with any one number damaged, work is either refused or runs to the end" {
       expect_it_finishes(work, scene)
     }
   }
+}
+
+// Numbers that are swapped about look sound far more often than made-up ones do.
+test "with several numbers swapped about, work is either refused or runs to the end" {
+  set_time_limit(120s)
+  var rng = random.new(1), runs = 0
+  sound = work_after(each(prying_ms, wiping_ms)).write()
+  for _ in 0..600 {
+    var text = sound
+    for _ in 0..3 {
+      numbers = numbers_in(text).filter(((from, _)) => text[..from].contains(`"train"`))
+      (old_one, new_one) = (numbers[rng.below(numbers.size)], numbers[rng.below(numbers.size)])
+      text = text[..old_one.0] + text[new_one.0..new_one.1] + text[old_one.1..]
+    }
+
+    if Work.read(text, slab()) is some((work, scene)) {
+      expect_it_finishes(work, scene)
+      runs += 1
+    }
+  }
+
+  expect runs > 10
 }
 
 // A finished floor, in the form that visitors' browsers already hold.
