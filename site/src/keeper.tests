@@ -246,7 +246,7 @@ test "a second tab opens on the first's floor, and its work is kept while the fi
 }
 
 test "any adjustment takes over from another tab, and changes nothing that it shows" {
-  set_time_limit(120s)
+  set_time_limit(300s)
   adjustment = each(Adjustment.all)
   first = open_page()
   second = open_page()

@@ -30,6 +30,7 @@ test "the smallest simple knot pops one tile" {
 }
 
 test "five vast figure eights pry what the dials say" {
+  set_time_limit(120s)
   tab = open_page()
   tab.click("Figure eight")
   tab.type("Knot size", "4")
