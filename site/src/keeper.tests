@@ -325,3 +325,18 @@ test "no adjustment of a finished floor brings in the work that another tab has 
     expect figures(first) == [0, 0, 1818] and paths_in(first, ".settled") == floor
   }
 }
+
+// The page kept this before it had marks, or recorded the posts. Its third post had been dragged to
+// (900, 700), and it was paused once 900 tiles had landed.
+pub const kept_before_marks: Str = embed "samples/kept_before_marks.json"
+
+test "work that was kept before there were marks opens with every tile in its spot" {
+  tab = open_on(kept_before_marks, "tab")
+  expect notices(tab) == [] and figures(tab) == [917, 0, 901]
+
+  // This is the sum that the page which kept it gave.
+  var sum = 0.0
+  for i, at in tiles_in(tab, ".settled") { sum += F64(i + 1) * (at.x + 3.0 * at.y) }
+
+  expect sum == 1063797739.8649212
+}
