@@ -34,9 +34,22 @@ fn swell(y: F64) -> List<Point> {
 
 fn lay_border(edit paver: Paver) {
   for depth, stone in [Stone.night, Stone.bronze, Stone.night] {
-    for side in sides(ground.seabed.inset((F64(depth) + 0.5) * pitch)) {
-      paver.course(side, _ => stone)
+    frame = ground.seabed.inset((F64(depth) + 0.5) * pitch)
+
+    // This goes in ahead of the innermost course, so that its bronze meets that of the sides.
+    if depth == 2 {
+      lay_floor_border(edit paver, frame.left, frame.right + pitch)
     }
+
+    for side in sides(frame) { paver.course(side, _ => stone) }
+  }
+}
+
+// Rosettes are cut off at the top of the floor, so the same three courses run across there.
+fn lay_floor_border(edit paver: Paver, left: F64, right: F64) {
+  for depth, stone in [Stone.night, Stone.bronze, Stone.night] {
+    y = ground.floor.top - F64(depth) * pitch
+    paver.course([point(left, y), point(right, y)], _ => stone)
   }
 }
 
