@@ -1,6 +1,6 @@
 import test_tabs { BoundingBox, BrowserTab, becomes_true, css, wait }
 import ./reading {
-  colors_drawn, drawn, drawn_body, each_match, figures, finish_whale, open_page, paths_in, pieces,
+  colors_drawn, drawn, drawn_body, each_match, figures, finish_whale, handle, open_page, paths_in, pieces,
   press_at, tiles_in,
 }
 import ./rules/body { Mark }
@@ -79,7 +79,7 @@ test "a knot is painted with its overs and unders while everything is changed ar
   tab.click("Figure eight")
   tab.type("Knot size", "1")
   tab.type("Slime", "1")
-  tab.focus(css(".post", text: "70% deep"))
+  tab.focus(handle(2))
   for _ in 0..12 {
     tab.press("right")
     wait(250ms)
@@ -162,7 +162,7 @@ pub fn adjust(tab: BrowserTab, adjustment: Adjustment) {
     :size => tab.type("Knot size", "1")
     :knots => tab.type("Knots", "5")
     :slime => tab.type("Slime", "9")
-    :post => tab.press_in(css(".post", text: "6 petals"), "left")
+    :post => tab.press_in(handle(1), "left")
     :lure => press_at(tab, 850.0, 260.0)
     :undone => {
       tab.click("Figure eight")

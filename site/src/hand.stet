@@ -18,6 +18,11 @@ var grips: List<Grip> = []
 // Where a mouse is, while it's over the seabed.
 pub var hovering: Point? = none
 
+// The browser's own hover would linger where a finger had been.
+pub fn is_pointing_at(place: Point) -> Bool {
+  @hovering is some(at) and distance(place, at) <= mouse_reach
+}
+
 pub fn is_holding(post: Post) -> Bool { @grips.any(grip => grip.post == post) }
 
 pub live is_dragging = not @grips.is_empty()

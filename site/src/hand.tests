@@ -1,5 +1,5 @@
 import test_tabs { BrowserTab, css, wait }
-import ./reading { drawn_body, each_match, open_page, pieces, tiles_in }
+import ./reading { drag, drawn_body, each_match, handle, open_page, pieces, swing_shown, tiles_in }
 
 with test_tabs
 
@@ -7,13 +7,6 @@ fn water() -> Text { css("#water") }
 
 fn transforms(tab: BrowserTab, selector: Str) -> List<Text> {
   each_match(tab, selector).map(one => tab.attribute(css(one), "transform") else "")
-}
-
-fn drag(tab: BrowserTab, from: (F64, F64), to: (F64, F64)) {
-  tab.point_at(water(), from.0, from.1)
-  tab.pointer_down()
-  tab.point_at(water(), to.0, to.1)
-  tab.pointer_up()
 }
 
 fn places(tab: BrowserTab, selector: Str = ".post") -> List<Point> {
@@ -48,7 +41,7 @@ test "the body follows a dragged post, and is as long as ever on the way" {
 
 test "the arrow keys move a post, but not off the floor" {
   tab = open_page()
-  tab.focus(css(".post", text: "6 petals"))
+  tab.focus(handle(1))
   tab.press("left")
   for _ in 0..6 { tab.press("up") }
 
@@ -67,6 +60,25 @@ test "two fingers drag two posts, and an interruption lets go of both" {
   expect tab.count(css(".post.held")) == 0
 }
 
+test "a post's label only shows while it's pointed at, held or focused" {
+  tab = open_page()
+  labels = css(".post text")
+  expect tab.texts(labels) == [] and swing_shown(tab) == "6 petals, 70% deep, 0% curl"
+  tab.press("tab")
+  expect tab.texts(labels) == ["6 petals"]
+  tab.focus("Pause")
+  tab.point_at(water(), 580.0, 500.0)
+  expect tab.texts(labels) == ["70% deep"]
+
+  // The pointer goes further than the post can.
+  tab.point_at(water(), 520.0, 665.0)
+  tab.pointer_down()
+  tab.point_at(water(), 520.0, 930.0)
+  expect tab.texts(labels) == ["50% curl"]
+  tab.pointer_up()
+  expect tab.texts(labels) == []
+}
+
 fn dots_of(tab: BrowserTab, selector: Str) -> List<Point> {
   pieces(tab.attribute(css(selector), "d") else "").map(dot => dot[0])
 }
@@ -78,7 +90,7 @@ test "posts in a row promise round ripples, and tiles then land on the dots" {
   drag(tab, (370.0, 455.0), (850.0, 800.0))
   drag(tab, (520.0, 665.0), (500.0, 800.0))
   drag(tab, (580.0, 500.0), (675.0, 800.0))
-  expect tab.texts(css(".post")) == ["7 petals", "flat ripples", "0% curl"]
+  expect swing_shown(tab) == "7 petals, flat ripples, 0% curl"
 
   // The tail aims 230 beyond the last post, and keeps 130 from the floor's edge.
   // The seventh dot is the middle of the heart.

@@ -31,6 +31,19 @@ pub fn press_at(tab: BrowserTab, x: F64, y: F64) {
   tab.pointer_up()
 }
 
+pub fn drag(tab: BrowserTab, from: (F64, F64), to: (F64, F64)) {
+  tab.point_at(css("#water"), from.0, from.1)
+  tab.pointer_down()
+  tab.point_at(css("#water"), to.0, to.1)
+  tab.pointer_up()
+}
+
+// The handle of a post, counting from 1.
+pub fn handle(number: Int) -> Text { css(".post:nth-child({number} of .post)") }
+
+// What the panel says that the posts are set to.
+pub fn swing_shown(tab: BrowserTab) -> Text { tab.texts(css(".swing small"))[0] }
+
 // The panel's figures for the picture, the animal and the floor.
 pub fn figures(tab: BrowserTab) -> List<Int> {
   tab.texts(css(".account dd"))

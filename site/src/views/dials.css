@@ -2,6 +2,8 @@
 
 small { color: var(--faint); font-size: 0.75rem; font-weight: 400 }
 
+.swing { display: flex; justify-content: space-between; align-items: baseline; margin: 0; font-size: 0.875rem }
+
 fieldset {
   display: grid;
   grid-template-columns: 1fr 1fr;

@@ -1,10 +1,11 @@
-// The controls for the knots and the slime.
+// The controls for the knots and the slime, and what the posts are set to.
 import ../rules/body { Body, Mark }
 import ../rules/knot { Girth, Kind, Tie }
 import ../rules/tuning { KnotCount, Slime, Tuning, speed }
 import ../shapes/plane { point }
 import ../world
 import ./hagfish { Hagfish }
+import ./moorings
 
 live tie = world.tuning.tie
 
@@ -16,6 +17,7 @@ pub view Dials() {
   live seconds = F64(body.length) / F64(speed(world.tuning.slime))
 
   <section class="dials" aria-label="Tuning">
+    <p class="swing">"Posts" <small>{moorings.effects(world.pattern.swing)}</small></p>
     <fieldset>
       <legend>
         "Knot"

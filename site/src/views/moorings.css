@@ -33,7 +33,9 @@
   pointer-events: none;
 }
 
-.post.idle text { opacity: 0; transition: opacity 2s }
+/* A label would hide the body, so it only shows when it's wanted. */
+.post text { visibility: hidden }
+.post:is(.pointed-at, .held, :focus-visible) text { visibility: visible }
 
 .lure { fill: var(--slime); stroke: #b9f5e455; stroke-width: 16 }
 

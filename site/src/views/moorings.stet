@@ -32,7 +32,7 @@ pub view Handles() {
   for post, at in world.tuning.posts.places key post {
     <g
       class="post"
-      class.idle={world.is_finished}
+      class.pointed-at={hand.is_pointing_at(at)}
       class.held={hand.is_holding(post)}
       transform="translate({ink.pair(at)})"
       tabindex={@tab_stop}
@@ -44,6 +44,10 @@ pub view Handles() {
       <text y="56">{effect(post, world.pattern.swing)}</text>
     </g>
   }
+}
+
+pub fn effects(swing: Swing) -> Text {
+  List.filled_by(posts.count, post => effect(post, swing)).join(", ")
 }
 
 fn effect(post: Post, swing: Swing) -> Text {
