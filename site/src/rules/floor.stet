@@ -25,10 +25,15 @@ fn tone_of(stone: Stone) -> Tone {
 // Rings were begun to `pattern` once `from` tiles had settled, and until the next spell.
 pub data Spell { from: Size, pattern: Pattern }
 
+// All the spots of a ring, filled or not, and the pattern that was set when it was begun.
+pub data Ring { spots: List<Spot>, pattern: Pattern }
+
 pub type Floor {
   settled: Size = 0,
   // These and the order of the stones are all that it takes to lay the same floor again.
   pub readonly spells: List<Spell> = [],
+  // These are in the order that they were begun.
+  pub readonly rings: List<Ring> = [],
   earlier: List<Rosette> = [],
   latest: Rosette? = none,
   // The wreaths that no stone has begun, of the pale ring and the dark one, with the next one last.
@@ -93,6 +98,7 @@ fn Floor.begin_ring(edit self, pattern: Pattern) -> List<Wreath> {
   for wreath in rosette.grow(pattern) { ring.push(@reserve(wreath, rosette.middle)) }
 
   @latest = rosette
+  @rings.push(Ring { spots: spots_of(ring), pattern })
   ring
 }
 

@@ -1,13 +1,18 @@
 import math { tau }
 import ../shapes/plane { angle_of, heading, point }
 import ./knot { Tie }
-import ./posts { Post, Swing }
+import ./posts { Post, Posts, Swing }
+import ./rosette { spread_for }
 import ./tuning { Slime, Tuning }
 
 const aim = point(600.0, 650.0)
 
 fn pattern_of(petals: Int, depth: Int, at: Point = aim) -> Pattern {
-  Pattern { swing: Swing { aim: at, petals, depth, curl: 0 }, spread: 2.0, on_point: false }
+  Pattern {
+    swing: Swing { aim: at, petals, depth, curl: 0 },
+    spread: spread_for(7),
+    on_point: false,
+  }
 }
 
 // The fifth ring of a rosette whose first four had another pattern.
@@ -124,6 +129,8 @@ test "a floor isn't laid from spells that no tail could have gone through" {
     [Spell { from: 0, pattern: pattern_of(0, 50) }],
     [Spell { from: 0, pattern: pattern_of(5, 101) }],
     [Spell { from: 0, pattern: pattern_of(5, 50, at: point(600.0, 200.0)) }],
+    [Spell { from: 0, pattern: Pattern { ..first.pattern, spread: 2.0 } }],
+    [Spell { from: 0, pattern: Pattern { ..first.pattern, posts: Posts() } }],
   ] {
     expect Floor.lay_again([:gold, :gold], spells) is none
   }

@@ -4,8 +4,10 @@
 import math { pi, tau }
 import ../shapes/curve
 import ../shapes/plane { Point, angle_of, heading, point }
-import ./posts { Swing }
+import ./knot { Kind }
+import ./posts { Posts, Swing }
 import ./tile { Spot }
+import ./tuning { Slime, thickest_slime }
 
 const petal_rings = 6
 const ripple_rings = 2
@@ -13,11 +15,28 @@ const ripple_rings = 2
 // The distance from one tile of a ring to the next.
 const pitch = 11.0
 
-// `spread` is extra room between rings. Tiles that are `on_point` lie as diamonds.
-pub data Pattern { swing: Swing, spread: F64, on_point: Bool }
+// `spread` is extra room between rings. Tiles that are `on_point` lie as diamonds. `posts` are
+// those that gave the swing, which the page hasn't always recorded.
+pub data Pattern { swing: Swing, spread: F64, on_point: Bool, posts: Posts? = none }
+
+// Each notch of slime spreads the rings by this much.
+const spread_step = 0.3
+
+pub fn spread_for(slime: Slime) -> F64 { F64(slime) * spread_step }
+
+pub fn Pattern.slime(self) -> Slime {
+  (@spread / spread_step).round().to_int_clamped(1, thickest_slime)
+}
+
+pub fn Pattern.kind(self) -> Kind {
+  if @on_point { :figure_eight } else { :simple }
+}
 
 // Whether the dials and posts could have given this.
-pub fn Pattern.is_in_range(self) -> Bool { @swing.is_in_range() and 0.0 <= @spread <= 3.0 }
+pub fn Pattern.is_in_range(self) -> Bool {
+  if @posts is some(posts) and not (posts.are_apart() and posts.swing() == @swing) { return false }
+  @swing.is_in_range() and @spread == spread_for(@slime())
+}
 
 // A ring runs at `radius` between its petals, and rises `height` further out at their tips.
 data Outline { radius: F64 = 0.0, height: F64 = 0.0, petals: Int = 1, turn: F64 = 0.0 }

@@ -4,7 +4,7 @@ import json { Json }
 import ../shapes/plane { Point, distance, is_angle }
 import ./body { Body }
 import ./engine { Engine, kept_pace, runs_add_up }
-import ./floor { Floor, Spell }
+import ./floor { Floor, Ring, Spell }
 import ./picture { Picture }
 import ./pose { Sway, pose, turned }
 import ./route { Route }
@@ -22,6 +22,9 @@ const patter_ms = 35
 
 // How fast the tail's swing can widen or narrow, in units a second.
 const sweep_speed = 60.0
+
+// A press this near to a tile that has landed picks out its ring.
+const reading_reach = 30.0
 
 // A tile's journey from the tail's tip to the floor. `rank` is its place in its load.
 pub data Throw { from: Point, rank: Int, to: Spot, thrown_ms: Int, lands_ms: Int }
@@ -185,6 +188,14 @@ pub fn Scene.landed(self) -> Int {
   claim every i, throw in @throws { (i < result) == (throw.lands_ms <= @now_ms) }
 
   @throws.partition_point(throw => throw.lands_ms <= @now_ms)
+}
+
+// The ring of the nearest tile that has landed, if that's within reach.
+pub fn Scene.ring_near(self, at: Point) -> Ring? {
+  nearest = try @throws[..@landed()].min_by(throw => distance(throw.to.at, at))
+  if distance(nearest.to.at, at) > reading_reach { return none }
+  @floor.rings.first_where(ring => ring.spots.has(nearest.to))
+    else panic("a tile only settles in a ring")
 }
 
 // The tiles that the braced knot is about to pry.

@@ -224,6 +224,43 @@ test "every bite of the whale is one piece at the mouth, and is full unless the 
   }
 }
 
+test "a press reads the ring of the nearest tile that has landed, from up to 30 units away" {
+  var scene = Scene(slab(), Tuning {})
+  while scene.throws.is_empty() { scene.advance(20, Tuning {}) }
+
+  first = scene.throws[0].to
+  expect scene.ring_near(first.at) is none
+  while scene.landed() == 0 { scene.advance(20, Tuning {}) }
+
+  expect scene.landed() == 1 and scene.ring_near(first.at + point(0.0, 30.1)) is none
+  expect scene.ring_near(first.at + point(0.0, 29.9))?.spots.has(first) == true
+
+  scene.advance(60_000, Tuning {})
+  for throw in scene.throws[..scene.landed()] {
+    expect scene.ring_near(throw.to.at + point(3.0, 0.0))?.spots.has(throw.to) == true
+  }
+}
+
+test "through random changes, each ring says what was set when it was begun, even after a return" {
+  var rng = random.new(each(1, 2, 3)), tuning = Tuning {}, makers = List<Tuning>()
+  var scene = Scene(whale.lay([]), tuning)
+  while scene.landed() < 1818 {
+    make(any_change(edit rng), edit tuning)
+    scene.advance(rng.below(8000), tuning)
+    while makers.size < scene.floor.rings.size { makers.push(tuning) }
+  }
+
+  rings = scene.read_back().floor.rings
+  expect rings == scene.floor.rings and rings.size > 20
+  for i, ring in rings {
+    (said, maker) = (ring.pattern, makers[i])
+    expect said.swing == maker.posts.swing() and said.posts == maker.posts
+    expect said.kind() == maker.tie.kind and said.slime() == maker.slime
+  }
+
+  for throw in scene.throws { expect rings.count(ring => ring.spots.has(throw.to)) == 1 }
+}
+
 fn Scene.read_back(self) -> Scene {
   memo = json.try_decode<Memo>(json.encode(@memo())) else panic("the memo should be read")
   Scene.recall(@picture, memo) else panic("the scene should be recalled")

@@ -3,7 +3,7 @@
 import ../shapes/plane { Point }
 import ./knot { Tie }
 import ./posts { Posts }
-import ./rosette { Pattern }
+import ./rosette { Pattern, spread_for }
 
 pub const thickest_slime = 10
 pub const most_knots = 5
@@ -30,5 +30,10 @@ claim every thin: Slime {
 }
 
 pub fn Tuning.pattern(self) -> Pattern {
-  Pattern { swing: @posts.swing(), spread: F64(@slime) * 0.3, on_point: @tie.kind == :figure_eight }
+  Pattern {
+    swing: @posts.swing(),
+    spread: spread_for(@slime),
+    on_point: @tie.kind == :figure_eight,
+    posts: @posts,
+  }
 }
