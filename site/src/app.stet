@@ -5,6 +5,7 @@ import ./views/account { Account }
 import ./views/buttons { Buttons }
 import ./views/dials { Dials }
 import ./views/notices { Notices }
+import ./views/ring { Reading }
 import ./views/stage { Stage }
 import ./world
 
@@ -18,7 +19,7 @@ claim never uses Scene.recall except [world.open]
 claim never uses Storage.get except [world.open, keeper.take_over, keeper.keep]
 
 view Page() {
-  <main class="dark">
+  <main class="dark" on.keydown.escape={world.pick(none)}>
     <div class="tank"><Stage/></div>
     <aside class="panel">
       <header>
@@ -28,6 +29,7 @@ view Page() {
         </p>
       </header>
       <Notices/>
+      <Reading/>
       <Dials/>
       <Account/>
       <Buttons/>

@@ -39,13 +39,17 @@ pub fn press(event: PointerEvent) {
   reach = if event.touch { finger_reach } else { mouse_reach }
   places = world.tuning.posts.places
   post = places.find_where(place => distance(place, at) <= reach and not world.is_all_laid) else {
-    if curve.encloses(whale.outline, at) { world.lure_to(at) }
+    if curve.encloses(whale.outline, at) { world.lure_to(at) } else { press_floor(at) }
     return
   }
 
   if not is_holding(post) {
     @grips.push(Grip { pointer: event.id, post, offset: places[post] - at })
   }
+}
+
+fn press_floor(at: Point) {
+  if world.scene.ring_near(at) is some(ring) { world.pick(ring) }
 }
 
 pub fn move(event: PointerEvent) {

@@ -20,7 +20,7 @@ fn kept_text(tab: BrowserTab) -> Text {
 }
 
 // Opens the page in a browser of its own, in which only this has been kept.
-fn open_on(text: Str, browser: Str) -> BrowserTab {
+pub fn open_on(text: Str, browser: Str) -> BrowserTab {
   tab = open_blank_tab(browser: browser)
   tab.store(:local, work_key, text)
   tab.set_frame_rate(4)

@@ -44,6 +44,9 @@ pub fn handle(number: Int) -> Text { css(".post:nth-child({number} of .post)") }
 // What the panel says that the posts are set to.
 pub fn swing_shown(tab: BrowserTab) -> Text { tab.texts(css(".swing small"))[0] }
 
+// What the panel says of the ring that's picked out.
+pub fn ring_read(tab: BrowserTab) -> List<Text> { tab.texts(css(".reading dd")) }
+
 // The panel's figures for the picture, the animal and the floor.
 pub fn figures(tab: BrowserTab) -> List<Int> {
   tab.texts(css(".account dd"))

@@ -5,6 +5,7 @@ import ./keeper
 import ./mosaics/face
 import ./mosaics/whale
 import ./rules/body { Body }
+import ./rules/floor { Ring }
 import ./rules/picture { Picture }
 import ./rules/posts { Post }
 import ./rules/scene { Scene }
@@ -25,6 +26,9 @@ pub var tuning = Tuning {}
 pub var scene = no_scene
 pub var pace = Pace.slow
 pub var was_unreadable = false
+
+// The ring that's being read. This isn't part of the work, so it isn't kept.
+pub var picked_ring: Ring? = none
 
 // The floor remembers an adjustment that's been undone, so this never turns false again.
 var has_been_tuned = false
@@ -146,6 +150,7 @@ pub fn set_pace(pace: Pace) { @pace = pace }
 pub fn start_over() {
   @tuning.lure = none
   @scene = Scene(@picture, @tuning)
+  @picked_ring = none
   keeper.take_over()
   keep()
 }
@@ -155,3 +160,5 @@ pub fn retune(tuning: Tuning) { @tuning = tuning }
 pub fn move_post(post: Post, to: Point) { @tuning.posts.move(post, to) }
 
 pub fn lure_to(place: Point) { @tuning.lure = place }
+
+pub fn pick(ring: Ring?) { @picked_ring = ring }

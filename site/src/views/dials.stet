@@ -11,10 +11,14 @@ live tie = world.tuning.tie
 
 fn set_tie(tie: Tie) { world.retune(Tuning { ..world.tuning, tie }) }
 
+pub fn climbing_time(slime: Slime) -> Text {
+  seconds = F64(body.length) / F64(speed(slime))
+  "{seconds.to_fixed(1)} s from tail to head"
+}
+
 pub view Dials() {
   live has_older_knots =
     world.scene.engine.train.knots.any(knot => knot.tie != @tie and not knot.is_off())
-  live seconds = F64(body.length) / F64(speed(world.tuning.slime))
 
   <section class="dials" aria-label="Tuning">
     <p class="swing">"Posts" <small>{moorings.effects(world.pattern.swing)}</small></p>
@@ -41,7 +45,7 @@ pub view Dials() {
     />
     <Dial
       name="Slime"
-      reading="{@seconds.to_fixed(1)} s from tail to head"
+      reading={climbing_time(world.tuning.slime)}
       notch={world.tuning.slime}
       notches={tuning.thickest_slime}
       on.turn={world.retune(Tuning { ..world.tuning, slime: value })}

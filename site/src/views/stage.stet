@@ -6,6 +6,7 @@ import ./cargo
 import ./hagfish { Hagfish }
 import ./moorings
 import ./mosaics
+import ./ring
 
 // This is a little longer than the fade in stage.css.
 const fade_time = 3s
@@ -20,7 +21,10 @@ pub view Stage() {
     <Layer aria-hidden="true">
       if not world.is_finished { <moorings.Forecast/> }
     </Layer>
-    <Layer aria-hidden="true"><mosaics.Settled/></Layer>
+    <Layer aria-hidden="true" class.dimmed={world.picked_ring is not none}><mosaics.Settled/></Layer>
+    <Layer aria-hidden="true">
+      if world.picked_ring is some(picked) { <ring.PickedOut ring={picked}/> }
+    </Layer>
     <div class="gloom"></div>
     <Layer
       id="water"

@@ -1,0 +1,60 @@
+// The ring that's being read: its tiles on the floor, and what made it in the panel.
+import icons { Icon }
+import ../rules/floor { Ring }
+import ../rules/tuning { thickest_slime }
+import ../world
+import ./dials
+import ./ink { Patch }
+import ./moorings
+import ./tiles { Tiles }
+
+// The rest of the floor is dimmed, and these are drawn over it. Tiles join them as they land.
+pub view PickedOut(ring: Ring) {
+  live thrown = throws_into(ring)
+
+  if not world.is_finished {
+    <path class="picked-spots" d={ink.dots(ring.spots.map(it => it.at))}/>
+  }
+  <Tiles class="picked" patches={landed_patches(@thrown)}/>
+}
+
+fn throws_into(ring: Ring) -> List<Int> {
+  ring.spots.filter_map(spot => world.throws.find_where(throw => throw.to == spot))
+}
+
+fn landed_patches(throws: [Int]) -> List<Patch> {
+  var patches = List<Patch>()
+  for i in throws {
+    if i >= world.landed { continue }
+    ink.add_tile(edit patches, world.picture.tiles[world.ledger.floor[i]], world.throws[i].to)
+  }
+
+  patches
+}
+
+// This is there even when it's empty, so that a screen reader hears what's added to it.
+pub view Reading() {
+  // On a phone, the panel may have been scrolled past it.
+  task show {
+    restart on world.picked_ring
+
+    if world.picked_ring is not none { Window.scroll_into_view("reading") }
+  }
+
+  <div id="reading" class="reading" role="status" tabindex="-1">
+    if world.picked_ring?.pattern is some(pattern) {
+      <h2>"This ring"</h2>
+      <button class="ghost icon small" aria-label="Close the reading" on.click={world.pick(none)}>
+        <Icon name={icons.x}/>
+      </button>
+      <dl>
+        <dt>"Posts"</dt>
+        <dd>{moorings.effects(pattern.swing)}</dd>
+        <dt>"Knot"</dt>
+        <dd>{pattern.kind().label}</dd>
+        <dt>"Slime"</dt>
+        <dd>"{pattern.slime()} of {thickest_slime}, {dials.climbing_time(pattern.slime())}"</dd>
+      </dl>
+    }
+  </div>
+}
