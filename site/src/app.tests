@@ -1,7 +1,7 @@
 import test_tabs { BoundingBox, BrowserTab, becomes_true, css, wait }
 import ./reading {
-  colors_drawn, drawn, drawn_body, each_match, figures, finish_whale, handle, open_page, paths_in, pieces,
-  press_at, tiles_in,
+  colors_drawn, drawn, drawn_body, each_match, figures, finish_whale, handle, open_page, paths_in,
+  pieces, press_at, tiles_in,
 }
 import ./rules/body { Mark }
 import ./rules/crossings { gauss_code, simple_code }
@@ -153,7 +153,20 @@ test "the browser asks before a reload wipes out a shaped rosette that isn't bei
   expect tab.browser_messages() == ["Leave site?"]
 }
 
-pub type Adjustment = nothing | kind | size | knots | slime | post | lure | undone
+pub type Adjustment =
+  | nothing
+  | kind
+  | size
+  | knots
+  | slime
+  | post
+  | lure
+  | undone
+  | reading
+  | use_these
+
+// Neither changing the pace nor reading a ring is really an adjustment.
+pub fn counts(adjustment: Adjustment) -> Bool { adjustment is not (:nothing | :reading) }
 
 pub fn adjust(tab: BrowserTab, adjustment: Adjustment) {
   match adjustment {
@@ -164,6 +177,12 @@ pub fn adjust(tab: BrowserTab, adjustment: Adjustment) {
     :slime => tab.type("Slime", "9")
     :post => tab.press_in(handle(1), "left")
     :lure => press_at(tab, 850.0, 260.0)
+    :reading => press_at(tab, 745.0, 713.0)
+    // These are what's already set.
+    :use_these => {
+      press_at(tab, 745.0, 713.0)
+      tab.click("Use these")
+    }
     :undone => {
       tab.click("Figure eight")
       wait(1s)
@@ -173,14 +192,14 @@ pub fn adjust(tab: BrowserTab, adjustment: Adjustment) {
 }
 
 test "a page that isn't being kept asks before it's left after any adjustment, and only then" {
-  set_time_limit(120s)
+  set_time_limit(300s)
   adjustment = each(Adjustment.all)
   tab = open_page()
   tab.set_storage_full(true)
   adjust(tab, adjustment)
   wait(500ms)
   tab.reload()
-  expect tab.browser_messages().has("Leave site?") == (adjustment != :nothing)
+  expect tab.browser_messages().has("Leave site?") == counts(adjustment)
 }
 
 test "pressing the face between its eyes takes no tile back from a finished floor" {

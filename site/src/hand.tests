@@ -1,5 +1,7 @@
 import test_tabs { BrowserTab, css, wait }
-import ./reading { drag, drawn_body, each_match, handle, open_page, pieces, swing_shown, tiles_in }
+import ./reading {
+  dots_of, drag, drawn_body, each_match, handle, open_page, pieces, swing_shown, tiles_in,
+}
 
 with test_tabs
 
@@ -77,10 +79,6 @@ test "a post's label only shows while it's pointed at, held or focused" {
   expect tab.texts(labels) == ["50% curl"]
   tab.pointer_up()
   expect tab.texts(labels) == []
-}
-
-fn dots_of(tab: BrowserTab, selector: Str) -> List<Point> {
-  pieces(tab.attribute(css(selector), "d") else "").map(dot => dot[0])
 }
 
 test "posts in a row promise round ripples, and tiles then land on the dots" {

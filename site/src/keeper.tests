@@ -1,6 +1,6 @@
 import json
 import test_tabs { BrowserTab, becomes_true, css, open_blank_tab, role, wait }
-import ./app { Adjustment, adjust }
+import ./app { Adjustment, adjust, counts }
 import ./reading {
   drawn, drawn_body, figures, finish_whale, open_page, paths_in, press_at, set_greedy, tiles_in,
 }
@@ -18,6 +18,8 @@ fn notices(tab: BrowserTab) -> List<Text> { tab.texts(css(".notices p")) }
 fn kept_text(tab: BrowserTab) -> Text {
   tab.stored(:local, work_key) else panic("the work should be kept")
 }
+
+pub fn kept(tab: BrowserTab) -> Work { json.decode<Work>(kept_text(tab)) }
 
 // Opens the page in a browser of its own, in which only this has been kept.
 pub fn open_on(text: Str, browser: Str) -> BrowserTab {
@@ -260,7 +262,7 @@ test "any adjustment takes over from another tab, and changes nothing that it sh
   wait(250ms)
   expect figures(first) == [1722, 0, 96]
   expect figures(second) == [1818, 0, 0] and settings(second) == was
-  (keeping, other) = if adjustment == :nothing { (second, first) } else { (first, second) }
+  (keeping, other) = if counts(adjustment) { (first, second) } else { (second, first) }
   expect notices(keeping) == [] and notices(other) == [displaced]
   later = open_on(kept_text(first), "later")
   expect figures(later) == figures(keeping) and settings(later) == settings(keeping)

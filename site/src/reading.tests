@@ -87,6 +87,10 @@ pub fn pieces(path: Str) -> List<List<Point>> {
   })
 }
 
+pub fn dots_of(tab: BrowserTab, selector: Str) -> List<Point> {
+  pieces(tab.attribute(css(selector), "d") else "").map(dot => dot[0])
+}
+
 // About where each tile of a group is drawn.
 pub fn tiles_in(tab: BrowserTab, group: Str) -> List<Point> {
   paths_in(tab, group).flat_map(path => pieces(path)).map(corners => {

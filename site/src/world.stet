@@ -8,6 +8,7 @@ import ./rules/body { Body }
 import ./rules/floor { Ring }
 import ./rules/picture { Picture }
 import ./rules/posts { Post }
+import ./rules/rosette { Pattern }
 import ./rules/scene { Scene }
 import ./rules/tuning { Tuning }
 import ./rules/work { Pace, Work }
@@ -153,6 +154,18 @@ pub fn start_over() {
   @picked_ring = none
   keeper.take_over()
   keep()
+}
+
+// An adjustment that may leave the tuning as it was has to take over for itself.
+fn note_adjustment() {
+  @has_been_tuned = true
+  keeper.take_over()
+  keep()
+}
+
+pub fn repeat(pattern: Pattern) {
+  @tuning = @tuning.repeating(pattern) else return
+  note_adjustment()
 }
 
 pub fn retune(tuning: Tuning) { @tuning = tuning }

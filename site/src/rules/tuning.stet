@@ -37,3 +37,14 @@ pub fn Tuning.pattern(self) -> Pattern {
     posts: @posts,
   }
 }
+
+// Goes back to the posts, the kind of knot and the slime that gave a pattern, if they were
+// recorded.
+pub fn Tuning.repeating(self, pattern: Pattern) -> Tuning? {
+  Tuning {
+    ..self,
+    posts: try pattern.posts,
+    tie: Tie { ..@tie, kind: pattern.kind() },
+    slime: pattern.slime(),
+  }
+}

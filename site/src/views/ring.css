@@ -3,7 +3,7 @@
 
 .reading {
   display: grid;
-  grid-template-columns: 1fr auto;
+  grid-template-columns: 1fr auto auto;
   align-items: center;
   gap: 0.2rem;
   padding: 0.3rem 0.3rem 0.6rem 0.75rem;
@@ -14,6 +14,8 @@
 }
 
 .reading:empty { position: absolute; border: 0; padding: 0 }
+
+.icon { grid-column: 3 }
 
 h2 { margin: 0; color: var(--gold); font: 500 0.875rem var(--font-sans) }
 

@@ -1,8 +1,11 @@
-import test_tabs { BrowserTab, css, wait }
-import ../keeper { kept_before_marks, open_on }
-import ../reading { drag, open_page, press_at, ring_read, tiles_in }
+import test_tabs { BrowserTab, becomes_true, css, wait }
+import ../keeper { kept, kept_before_marks, open_on }
+import ../reading { dots_of, drag, open_page, press_at, ring_read, tiles_in }
+import ../rules/body
+import ../rules/train { Knot, fine }
 import ../rules/work { finished_work }
-import ../shapes/plane { distance, point }
+import ../shapes/plane { Point, distance, point }
+import ./stage { post_places }
 
 with test_tabs
 
@@ -13,6 +16,7 @@ pub const first_reading: List<Text> = [
 ]
 
 test "a press picks out a tile's whole ring, and reads what made it and not what's set now" {
+  set_time_limit(120s)
   tab = open_page()
   wait(1s)
   tab.click("Pause")
@@ -34,6 +38,7 @@ test "a press picks out a tile's whole ring, and reads what made it and not what
 }
 
 test "a press goes to a post ahead of the tile under it, and dragging one doesn't end a reading" {
+  set_time_limit(120s)
   tab = open_page()
   tab.click("Pause")
   drag(tab, (520.0, 665.0), (745.0, 713.0))
@@ -67,6 +72,7 @@ test "Escape, the close button and Start over each end a reading" {
 }
 
 test "the rings of a finished floor can be read" {
+  set_time_limit(120s)
   tab = open_on(finished_work(), "tab")
   press_at(tab, 745.0, 713.0)
   expect ring_read(tab)[0] == "6 petals, 70% deep, 30% curl"
@@ -74,6 +80,7 @@ test "the rings of a finished floor can be read" {
 }
 
 test "on a phone, a reading comes into view wherever the panel has been scrolled to" {
+  set_time_limit(120s)
   tab = open_page()
   tab.resize(390, 600)
   tab.click("Pause")
@@ -81,4 +88,63 @@ test "on a phone, a reading comes into view wherever the panel has been scrolled
   tab.finger_up()
   box = tab.bounding_box(css(".reading"))
   expect box.y + box.height <= 600.0 and not box.overlaps(tab.bounding_box(css(".tank")))
+}
+
+test "Use these puts back the posts, the kind of knot and the slime, and nothing else" {
+  set_time_limit(120s)
+  tab = open_page()
+  tab.click("Pause")
+  posts = post_places(tab)
+  tab.click("Figure eight")
+  for (dial, notch) in [("Knot size", "4"), ("Knots", "3"), ("Slime", "10")] {
+    tab.type(dial, notch)
+  }
+
+  // The first post can't go back by itself, since the third has taken its place.
+  drag(tab, (370.0, 455.0), (200.0, 750.0))
+  drag(tab, (520.0, 665.0), (370.0, 455.0))
+  press_at(tab, 850.0, 260.0)
+  tab.click("Run")
+  expect becomes_true(10s, () => kept(tab).scene.engine.train.knots.any(is_eight_on_body))
+  tab.click("Pause")
+  before = kept(tab)
+
+  press_at(tab, 745.0, 713.0)
+  expect ring_read(tab) == first_reading
+  tab.click("Use these")
+  expect post_places(tab) == posts and tab.is_checked("Simple")
+  expect ["Knot size", "Knots", "Slime"].map(dial => tab.value(dial)) == ["4", "3", "4"]
+  expect kept(tab).tuning.lure == before.tuning.lure and before.tuning.lure is not none
+  expect kept(tab).scene.engine == before.scene.engine
+
+  tab.click("Run")
+  wait(500ms)
+  (was, now) = (before.scene.engine.train.knots[1], kept(tab).scene.engine.train.knots[1])
+  expect is_eight_on_body(was) and now.tie == was.tie
+}
+
+fn is_eight_on_body(knot: Knot) -> Bool {
+  knot.tie.kind == :figure_eight and knot.end() < body.length * fine
+}
+
+test "rings from before the posts were recorded are read without Use these, and new ones offer it" {
+  set_time_limit(120s)
+  tab = open_on(kept_before_marks, "tab")
+  press_at(tab, 745.0, 713.0)
+  expect ring_read(tab) == first_reading and not tab.is_visible("Use these")
+
+  // The posts and dials are left as they were kept, so only the record of them is new.
+  coming = dots_of(tab, ".forecast")
+  tab.click("Hurry")
+  expect becomes_true(60s, () => tile_on(tab, coming) is not none)
+  tile = tile_on(tab, coming) else panic("a tile should be in a new ring")
+  tab.reload()
+  press_at(tab, tile.x, tile.y)
+  expect ring_read(tab)[0] == "6 petals, flat ripples, 70% curl" and tab.is_visible("Use these")
+  press_at(tab, 745.0, 713.0)
+  expect ring_read(tab) == first_reading and not tab.is_visible("Use these")
+}
+
+fn tile_on(tab: BrowserTab, dots: [Point]) -> Point? {
+  tiles_in(tab, ".settled").first_where(tile => dots.any(dot => distance(dot, tile) < 3.0))
 }

@@ -21,7 +21,9 @@ pub view Stage() {
     <Layer aria-hidden="true">
       if not world.is_finished { <moorings.Forecast/> }
     </Layer>
-    <Layer aria-hidden="true" class.dimmed={world.picked_ring is not none}><mosaics.Settled/></Layer>
+    <Layer aria-hidden="true" class.dimmed={world.picked_ring is not none}>
+      <mosaics.Settled/>
+    </Layer>
     <Layer aria-hidden="true">
       if world.picked_ring is some(picked) { <ring.PickedOut ring={picked}/> }
     </Layer>
