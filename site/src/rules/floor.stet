@@ -4,6 +4,7 @@
 import ../shapes/plane { Point, distance }
 import ../shapes/scatter { Scatter }
 import ./ground
+import ./marks { Marks, Refusal, is_clear_of }
 import ./rosette { Pattern, Rosette, Wreath }
 import ./tile { Spot, Stone }
 
@@ -13,7 +14,7 @@ const elbow_room = 8.5
 // A new rosette wants this much open floor around its middle.
 const wanted_room = 100.0
 
-// A rosette is left as it is once the tail's aim has moved this far.
+// A rosette is left as it is once the tail's aim has moved this far, unless a mark holds it.
 const loyalty = 110.0
 
 type Tone = pale | dark
@@ -36,6 +37,9 @@ pub type Floor {
   pub readonly rings: List<Ring> = [],
   earlier: List<Rosette> = [],
   latest: Rosette? = none,
+  // Whether the latest rosette is to get no more rings.
+  has_moved_on: Bool = false,
+  pub readonly marks: Marks = Marks(),
   // The wreaths that no stone has begun, of the pale ring and the dark one, with the next one last.
   spare: Map<Tone, List<Wreath>> = Map(),
   // The unfilled spots of each stone's wreath.
@@ -93,9 +97,14 @@ fn Floor.begin_ring(edit self, pattern: Pattern) -> List<Wreath> {
   claim every wreath in result { is_on_floor(wreath) }
 
   var rosette = @rosette_for(pattern.swing.aim)
-  if @latest is some(latest) and latest != rosette { @earlier.push(latest) }
+  if @growing(pattern.swing.aim) is none {
+    if @latest is some(latest) { @earlier.push(latest) }
+    if rosette.is_on_mark { @marks.remove(0) }
+    @has_moved_on = false
+  }
+
   var ring = List<Wreath>()
-  for wreath in rosette.grow(pattern) { ring.push(@reserve(wreath, rosette.middle)) }
+  for wreath in rosette.grow(pattern) { ring.push(@reserve(wreath, rosette)) }
 
   @latest = rosette
   @rings.push(Ring { spots: spots_of(ring), pattern })
@@ -103,12 +112,12 @@ fn Floor.begin_ring(edit self, pattern: Pattern) -> List<Wreath> {
 }
 
 // Takes those of the spots that are open, and gives them.
-fn Floor.reserve(edit self, spots: [Spot], middle: Point) -> Wreath {
+fn Floor.reserve(edit self, spots: [Spot], rosette: Rosette) -> Wreath {
   claim is_on_floor(result)
 
   var reserved = List<Spot>()
   for spot in spots {
-    if not @is_open(spot.at, middle) { continue }
+    if not @is_open(spot.at, rosette) { continue }
     @taken.add(spot.at)
     reserved.push(spot)
   }
@@ -118,21 +127,31 @@ fn Floor.reserve(edit self, spots: [Spot], middle: Point) -> Wreath {
 
 // A ring breaks off where it meets an earlier rosette, as a ripple does at a rock. On a crowded
 // floor a rosette may have to begin inside another, and then it fills whatever gaps it finds there.
-fn Floor.is_open(self, at: Point, middle: Point) -> Bool {
+// It breaks off at a mark's clearing too, which is all kept for that mark's own rosette.
+fn Floor.is_open(self, at: Point, rosette: Rosette) -> Bool {
+  middle = rosette.middle
+  is_in_own_clearing = rosette.is_on_mark and not is_clear_of(middle, at)
   ground.floor.holds(at)
     and @taken.has_room(at, elbow_room)
-    and @earlier.all(other => clearance(other, at) >= 0.0 or clearance(other, middle) < 0.0)
+    and @marks.places.all(mark => is_clear_of(mark, at))
+    and (is_in_own_clearing
+      or @earlier.all(other => clearance(other, at) >= 0.0 or clearance(other, middle) < 0.0))
 }
 
 fn clearance(rosette: Rosette, at: Point) -> F64 { distance(at, rosette.middle) - rosette.reach() }
 
 // The rosette that the next ring would go to.
 pub fn Floor.rosette_for(self, aim: Point) -> Rosette {
-  if @latest is some(latest) and not latest.is_finished() and is_aimed_at(latest, aim) {
-    return latest
-  }
-
+  if @growing(aim) is some(rosette) { return rosette }
+  if @marks.places.first() is some(mark) { return Rosette(mark, aim, is_on_mark: true) }
   Rosette(@open_site(aim), aim)
+}
+
+// The latest rosette, unless it's finished, or the tail is to leave it.
+fn Floor.growing(self, aim: Point) -> Rosette? {
+  latest = try @latest
+  is_held = latest.is_on_mark or not @marks.places.is_empty() or is_aimed_at(latest, aim)
+  if is_held and not latest.is_finished() and not @has_moved_on { latest } else { none }
 }
 
 fn is_aimed_at(rosette: Rosette, aim: Point) -> Bool { distance(rosette.aim, aim) < loyalty }
@@ -159,8 +178,23 @@ fn Floor.room_at(self, at: Point) -> F64 {
 // The middle of the rosette that the tail coils round. It stays by a finished one until the next
 // is begun, unless its aim is moved.
 pub fn Floor.focus(self, aim: Point) -> Point {
-  if @latest is some(latest) and is_aimed_at(latest, aim) { latest.middle } else { @open_site(aim) }
+  if @latest is some(latest) and is_aimed_at(latest, aim) { return latest.middle }
+  @rosette_for(aim).middle
 }
+
+// Gives the reason if the mark isn't set.
+pub fn Floor.set_mark(edit self, at: Point) -> Refusal? {
+  var marks = @marks
+  if marks.set(at) is some(refusal) { return refusal }
+  if not @rings.all(ring => ring.spots.all(spot => is_clear_of(at, spot.at))) { return :near_spot }
+  @marks = marks
+  none
+}
+
+pub fn Floor.remove_mark(edit self, index: Int) { @marks.remove(index) }
+
+// Ends the growing rosette. Its open rings are still filled.
+pub fn Floor.move_on(edit self) { @has_moved_on = true }
 
 // The unfilled spots of the rings that have been begun. No change of pattern moves these.
 pub fn Floor.promised(self) -> List<Spot> {

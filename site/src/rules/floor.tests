@@ -135,3 +135,79 @@ test "a floor isn't laid from spells that no tail could have gone through" {
     expect Floor.lay_again([:gold, :gold], spells) is none
   }
 }
+
+// The middle of each rosette that has been begun.
+pub fn middles(floor: Floor) -> List<Point> {
+  var found = floor.earlier.map(rosette => rosette.middle)
+  if floor.latest is some(latest) { found.push(latest.middle) }
+
+  found
+}
+
+test "a mark is set right up to each limit, and refused just past it" {
+  var floor = Floor()
+  _ = floor.settle(:gold, pattern_of(5, 50))
+  expect floor.set_mark(point(300.0, 600.0)) is none
+  for (x, y, answer) in [
+    (106.0, 460.0, none), (105.9, 460.0, some(Refusal.near_edge)), (106.0, 459.9, :near_edge),
+    (1094.0, 834.0, none), (1094.1, 834.0, :near_edge), (1094.0, 834.1, :near_edge),
+    (420.0, 600.0, none), (419.9, 600.0, :near_mark),
+    // The heart's spot at (611, 650) is only promised.
+    (671.0, 650.0, none), (670.9, 650.0, :near_spot),
+  ] {
+    var trial = copy floor
+    expect trial.set_mark(point(x, y)) == answer
+    expect (trial == floor) == (answer is not none)
+  }
+}
+
+test "a mark's rosette has its whole heart, however near an earlier one has grown" {
+  pattern = pattern_of(each(3, 6, 9), each(0, 100))
+  for away in 60..220 by 4 {
+    var floor = Floor()
+    mark = aim + point(F64(away), 0.0)
+    _ = floor.begin_ring(pattern)
+    if floor.set_mark(mark) is not none { continue }
+    for _ in 1..8 { _ = floor.begin_ring(pattern) }
+
+    expect floor.rings.all(ring => ring.spots.all(spot => distance(spot.at, mark) >= 60.0))
+    heart = spots_of(floor.begin_ring(pattern))
+    expect heart.size == 7 and heart[6].at == mark and floor.marks.places == []
+
+    // The next ring is in the clearing too, so it's as whole as one on an empty floor.
+    var alone = Floor()
+    _ = alone.begin_ring(pattern)
+    expect spots_of(floor.begin_ring(pattern)).size == spots_of(alone.begin_ring(pattern)).size
+  }
+}
+
+test "the posts can draw the tail from a rosette again once the marks are gone, but not from a mark's" {
+  (mark, far) = (point(1000.0, 600.0), point(250.0, 600.0))
+  var floor = Floor()
+  _ = floor.begin_ring(pattern_of(5, 50))
+  _ = floor.set_mark(mark)
+  expect floor.rosette_for(far).middle == aim and floor.focus(far) == aim
+  floor.remove_mark(0)
+  expect floor.rosette_for(far).middle == far
+
+  _ = floor.set_mark(mark)
+  floor.move_on()
+  _ = floor.begin_ring(pattern_of(5, 50))
+  for _ in 1..8 {
+    expect floor.focus(far) == mark
+    _ = floor.begin_ring(pattern_of(5, 50, at: far))
+  }
+
+  expect middles(floor) == [aim, mark] and floor.rosette_for(far).middle == far
+}
+
+test "Move on with no mark begins a rosette on open floor, and with no rosette does nothing" {
+  var floor = Floor()
+  floor.move_on()
+  for _ in 0..2 { _ = floor.begin_ring(pattern_of(5, 50)) }
+
+  expect middles(floor) == [aim]
+  floor.move_on()
+  _ = floor.begin_ring(pattern_of(5, 50))
+  expect middles(floor).size == 2 and distance(middles(floor)[1], aim) > 100.0
+}

@@ -45,11 +45,14 @@ data Outline { radius: F64 = 0.0, height: F64 = 0.0, petals: Int = 1, turn: F64 
 pub type Rosette {
   pub readonly middle: Point,
   pub readonly aim: Point,
+  pub readonly is_on_mark: Bool,
   rings: Int = 0,
   edge: Outline = Outline {},
 }
 
-pub fn Rosette.new(middle: Point, aim: Point) -> Rosette { Rosette { middle, aim } }
+pub fn Rosette.new(middle: Point, aim: Point, is_on_mark: Bool = false) -> Rosette {
+  Rosette { middle, aim, is_on_mark }
+}
 
 pub fn Rosette.reach(self) -> F64 { @edge.radius + @edge.height + pitch }
 
