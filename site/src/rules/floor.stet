@@ -26,6 +26,10 @@ fn tone_of(stone: Stone) -> Tone {
 // Rings were begun to `pattern` once `from` tiles had settled, and until the next spell.
 pub data Spell { from: Size, pattern: Pattern }
 
+// How a visitor left the marks and Move on, once so many `rings` had been begun. They only matter
+// as a ring is begun, so however often they're changed, there's at most one of these to a ring.
+pub data Plan { rings: Size, marks: List<Point>, has_moved_on: Bool }
+
 // All the spots of a ring, filled or not, and the pattern that was set when it was begun.
 pub data Ring { spots: List<Spot>, pattern: Pattern }
 
@@ -33,6 +37,7 @@ pub type Floor {
   settled: Size = 0,
   // These and the order of the stones are all that it takes to lay the same floor again.
   pub readonly spells: List<Spell> = [],
+  pub readonly plans: List<Plan> = [],
   // These are in the order that they were begun.
   pub readonly rings: List<Ring> = [],
   earlier: List<Rosette> = [],
@@ -60,17 +65,31 @@ pub fn Floor.new() -> Floor { Floor {} }
 
 // Lays a floor again just as it grew, and gives each stone's spot too. So whatever this is given,
 // it only makes a floor that the tail could have laid.
-pub fn Floor.lay_again(stones: [Stone], spells: [Spell]) -> (Floor, List<Spot>)? {
+pub fn Floor.lay_again(stones: [Stone], spells: [Spell], plans: [Plan]) -> (Floor, List<Spot>)? {
   claim if result is some((_, spots)) { spots.size == stones.size and is_on_floor(spots) }
 
   if not spells.all(spell => spell.pattern.is_in_range()) { return none }
   var floor = Floor(), spots = List<Spot>()
   for i, stone in stones {
     spell = try spells.last_where(spell => spell.from <= i)
+    floor.follow(plans)
     spots.push(floor.settle(stone, spell.pattern))
   }
 
-  if floor.spells == spells { (floor, spots) } else { none }
+  floor.follow(plans)
+  if floor.spells == spells and floor.plans == plans { (floor, spots) } else { none }
+}
+
+// Makes the next of the plans again, if it's due. A mark that's refused is left out of the record,
+// which then won't match.
+fn Floor.follow(edit self, plans: [Plan]) {
+  plan = plans.get(@plans.size) else return
+  if plan.rings != @rings.size { return }
+  @marks = Marks()
+  for mark in plan.marks { _ = @set_mark(mark) }
+
+  @has_moved_on = plan.has_moved_on
+  @record_plan()
 }
 
 pub fn Floor.settle(edit self, stone: Stone, pattern: Pattern) -> Spot {
@@ -188,13 +207,25 @@ pub fn Floor.set_mark(edit self, at: Point) -> Refusal? {
   if marks.set(at) is some(refusal) { return refusal }
   if not @rings.all(ring => ring.spots.all(spot => is_clear_of(at, spot.at))) { return :near_spot }
   @marks = marks
+  @record_plan()
   none
 }
 
-pub fn Floor.remove_mark(edit self, index: Int) { @marks.remove(index) }
+pub fn Floor.remove_mark(edit self, index: Int) {
+  @marks.remove(index)
+  @record_plan()
+}
 
 // Ends the growing rosette. Its open rings are still filled.
-pub fn Floor.move_on(edit self) { @has_moved_on = true }
+pub fn Floor.move_on(edit self) {
+  @has_moved_on = true
+  @record_plan()
+}
+
+fn Floor.record_plan(edit self) {
+  if @plans.last()?.rings == @rings.size { _ = @plans.pop() }
+  @plans.push(Plan { rings: @rings.size, marks: @marks.places, has_moved_on: @has_moved_on })
+}
 
 // The unfilled spots of the rings that have been begun. No change of pattern moves these.
 pub fn Floor.promised(self) -> List<Spot> {

@@ -116,12 +116,12 @@ test "a floor that's laid again is the same, with the same spots and open rings"
     }
   }
 
-  expect Floor.lay_again(stones, floor.spells) == (floor, spots)
+  expect Floor.lay_again(stones, floor.spells, floor.plans) == (floor, spots)
 }
 
 test "a floor isn't laid from spells that no tail could have gone through" {
   first = Spell { from: 0, pattern: pattern_of(5, 50) }
-  expect Floor.lay_again([:gold, :gold], [first]) is not none
+  expect Floor.lay_again([:gold, :gold], [first], []) is not none
   for spells in [
     List<Spell>(),
     [Spell { ..first, from: 1 }],
@@ -132,7 +132,7 @@ test "a floor isn't laid from spells that no tail could have gone through" {
     [Spell { from: 0, pattern: Pattern { ..first.pattern, spread: 2.0 } }],
     [Spell { from: 0, pattern: Pattern { ..first.pattern, posts: Posts() } }],
   ] {
-    expect Floor.lay_again([:gold, :gold], spells) is none
+    expect Floor.lay_again([:gold, :gold], spells, []) is none
   }
 }
 
@@ -210,4 +210,31 @@ test "Move on with no mark begins a rosette on open floor, and with no rosette d
   floor.move_on()
   _ = floor.begin_ring(pattern_of(5, 50))
   expect middles(floor).size == 2 and distance(middles(floor)[1], aim) > 100.0
+}
+
+test "a floor isn't laid from plans that no visitor could have made" {
+  spells: List<Spell> = [Spell { from: 0, pattern: pattern_of(5, 50) }]
+  sound = Plan { rings: 1, marks: [point(200.0, 600.0)], has_moved_on: false }
+  expect Floor.lay_again([:gold, :gold], spells, [sound])?.0.marks.places == sound.marks
+  for plans in [
+    List.filled(2, sound),
+    [sound, Plan { ..sound, rings: 0 }],
+    [Plan { ..sound, rings: 2 }],
+    [Plan { ..sound, marks: [point(50.0, 600.0)] }],
+    [Plan { ..sound, marks: [point(640.0, 650.0)] }],
+    [Plan { ..sound, marks: [point(200.0, 600.0), point(300.0, 600.0)] }],
+    [Plan { ..sound, marks: List.filled_by(7, i => point(150.0 + 130.0 * F64(i), 470.0)) }],
+  ] {
+    expect Floor.lay_again([:gold, :gold], spells, plans) is none
+  }
+}
+
+test "setting and removing marks over and over doesn't swell what's kept" {
+  var floor = Floor()
+  for _ in 0..100 {
+    _ = floor.set_mark(aim)
+    floor.remove_mark(0)
+  }
+
+  expect floor.plans.size == 1
 }

@@ -4,7 +4,8 @@ import json { Json }
 import ../shapes/plane { Point, distance, is_angle }
 import ./body { Body }
 import ./engine { Engine, kept_pace, runs_add_up }
-import ./floor { Floor, Ring, Spell }
+import ./floor { Floor, Plan, Ring, Spell }
+import ./marks { Refusal }
 import ./picture { Picture }
 import ./pose { Sway, pose, turned }
 import ./route { Route }
@@ -190,6 +191,15 @@ pub fn Scene.landed(self) -> Int {
   @throws.partition_point(throw => throw.lands_ms <= @now_ms)
 }
 
+// Gives the reason if the mark isn't set.
+pub fn Scene.set_mark(edit self, at: Point) -> Refusal? {
+  if @landed() == @engine.ledger.total { :finished } else { @floor.set_mark(at) }
+}
+
+pub fn Scene.remove_mark(edit self, index: Int) { @floor.remove_mark(index) }
+
+pub fn Scene.move_on(edit self) { @floor.move_on() }
+
 // The ring of the nearest tile that has landed, if that's within reach.
 pub fn Scene.ring_near(self, at: Point) -> Ring? {
   nearest = try @throws[..@landed()].min_by(throw => distance(throw.to.at, at))
@@ -209,6 +219,7 @@ pub fn Scene.loosened(self) -> List<Int> {
 pub data Memo is Json {
   engine: Engine,
   spells: List<Spell>,
+  plans: List<Plan> = [],
   // This shows whether the floor has been laid again as it was.
   fingerprint: F64,
   // Those of the tiles that are adrift, or else of the last to land, since the tail whips after it.
@@ -234,6 +245,7 @@ pub fn Scene.memo(self) -> Memo {
   Memo {
     engine: @engine,
     spells: @floor.spells,
+    plans: @floor.plans,
     fingerprint: fingerprint(@engine.ledger.floor, @throws),
     journeys: recent.map(it => {
       Journey { from: it.from, rank: it.rank, thrown_ms: it.thrown_ms, lands_ms: it.lands_ms }
@@ -267,7 +279,8 @@ pub fn Scene.recall(picture: Picture, memo: Memo) -> Scene? {
 
   laid = memo.engine.ledger.floor
   if memo.engine.ledger.total != picture.tiles.size or not memo.is_in_range(picture) { return none }
-  (floor, spots) = try Floor.lay_again(laid.map(tile => picture.tiles[tile].stone), memo.spells)
+  stones = laid.map(tile => picture.tiles[tile].stone)
+  (floor, spots) = try Floor.lay_again(stones, memo.spells, memo.plans)
 
   // The tiles whose journeys are over are taken to have landed before the scene began.
   over = laid.size - memo.journeys.size

@@ -2,6 +2,7 @@ import random
 import ../mosaics/whale
 import ../shapes/plane { Area, point, toward }
 import ./body { biggest_move }
+import ./floor { middles }
 import ./knot { Girth, Kind, Tie }
 import ./pose { expect_crossings }
 import ./posts { Post }
@@ -312,4 +313,77 @@ test "a memo isn't recalled if its floor would come out differently, or it's of 
   expect Scene.recall(slab(), memo) is not none and Scene.recall(whale.lay([]), memo) is none
   memo.spells[0].pattern.swing.petals += 1
   expect Scene.recall(slab(), memo) is none
+}
+
+// This follows the ticket's words, with a plain list for the marks.
+fn may_mark(at: Point, waiting: [Point], scene: Scene) -> Bool {
+  spots = scene.throws.map(throw => throw.to) + scene.floor.promised()
+  waiting.size < 6
+    and 106.0 <= at.x <= 1094.0
+    and 460.0 <= at.y <= 834.0
+    and spots.all(spot => distance(spot.at, at) >= 60.0)
+    and waiting.all(other => distance(other, at) >= 120.0)
+}
+
+test "through random marks, moves and returns, marks are used in order and every tile lands" {
+  set_time_limit(300s)
+  var rng = random.new(each(1, 2, 3, 4)), tuning = Tuning {}, waiting = List<Point>(), used = 0
+  var scene = Scene(whale.lay([]), tuning)
+  for _ in 0..5000 {
+    if scene.landed() == 1818 { break }
+    (laid, promised, engine) = (scene.throws, scene.floor.promised(), scene.engine)
+    match rng.below(8) {
+      0 | 1 => scene.move_on()
+      2 if not waiting.is_empty() => {
+        index = rng.below(waiting.size)
+        scene.remove_mark(index)
+        _ = waiting.remove(index)
+      }
+      else => {
+        at = point(1200.0 * rng.float(), 400.0 + 500.0 * rng.float())
+        is_allowed = may_mark(at, waiting, scene)
+        expect (scene.set_mark(at) is none) == is_allowed
+        if is_allowed { waiting.push(at) }
+      }
+    }
+
+    expect scene.throws == laid and scene.floor.promised() == promised and scene.engine == engine
+    if rng.below(8) == 0 { expect_same(scene.read_back(), scene) }
+
+    make(any_change(edit rng), edit tuning)
+    (rosettes, rings) = (middles(scene.floor).size, scene.floor.rings.size)
+    scene.advance(rng.below(4000), tuning)
+    for middle in middles(scene.floor)[rosettes..] {
+      if waiting.is_empty() { break }
+      expect middle == waiting.remove(0)
+      heart = scene.floor.rings[rings..].first_where(ring => ring.spots.any(it => it.at == middle))
+      expect heart?.spots.size == 7
+      used += 1
+    }
+
+    expect scene.floor.marks.places == waiting
+    for spot in scene.floor.rings[rings..].flat_map(ring => ring.spots) {
+      expect waiting.all(mark => distance(spot.at, mark) >= 60.0)
+    }
+  }
+
+  expect scene.landed() == 1818 and used > 6
+  expect scene.set_mark(point(600.0, 650.0)) == :finished
+  expect_same(scene.read_back(), scene)
+  for i, throw in scene.throws {
+    expect scene.throws[..i].all(other => distance(other.to.at, throw.to.at) >= 8.5)
+  }
+}
+
+test "the floor holds the whole whale, even with Move on after every bite" {
+  set_time_limit(120s)
+  tuning = Tuning { tie: Tie { kind: :figure_eight, girth: :plump }, knots: 5, slime: 10 }
+  var scene = Scene(whale.lay([]), tuning)
+  while scene.landed() < 1818 {
+    scene.move_on()
+    scene.advance(250, tuning)
+  }
+
+  expect middles(scene.floor).size > 100
+  expect_same(scene.read_back(), scene)
 }

@@ -11,9 +11,12 @@ const greedy = Tuning {
   lure: point(420.0, 160.0),
 }
 
-// Work that has been under way for this long, in which the pattern has been changed once.
+// Work that has been under way for this long, in which the pattern has been changed once. One
+// mark has been used, and another waits.
 fn work_after(ms: Size) -> Work {
   var scene = Scene(slab(), Tuning {})
+  _ = scene.set_mark(point(250.0, 740.0))
+  _ = scene.set_mark(point(1000.0, 520.0))
   scene.advance(15_000, Tuning {})
   scene.advance(ms, greedy)
   Work { scene: scene.memo(), tuning: greedy, pace: :hurried, has_been_tuned: true }
@@ -29,6 +32,7 @@ test "work is read back as it was written" {
   work = work_after(each(prying_ms, wiping_ms))
   expect work.scene.engine.ledger.loads.size > 0 and work.scene.engine.train.knots.size > 1
   expect work.scene.engine.braced() is not none or work.scene.journeys.size > 10
+  expect work.scene.plans.size == 1
   expect Work.read(work.write(), slab())?.0 == work
 }
 
