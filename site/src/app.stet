@@ -5,6 +5,7 @@ import ./views/account { Account }
 import ./views/buttons { Buttons }
 import ./views/dials { Dials }
 import ./views/notices { Notices }
+import ./views/planning { Planning }
 import ./views/ring { Reading }
 import ./views/stage { Stage }
 import ./world
@@ -25,10 +26,11 @@ view Page() {
       <header>
         <h1>"The Knot That Eats Mosaics"</h1>
         <p>
-          "A hagfish is taking a whale apart. Drag the posts to shape what it lays down, or press the whale to choose where it eats."
+          "A hagfish is taking a whale apart. Drag the posts to shape what it lays down. Press the whale to choose where it eats, or a laid tile to read its ring."
         </p>
       </header>
       <Notices/>
+      <Planning/>
       <Reading/>
       <Dials/>
       <Account/>

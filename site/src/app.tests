@@ -164,9 +164,12 @@ pub type Adjustment =
   | undone
   | reading
   | use_these
+  | mark
+  | refused_mark
+  | move_on
 
-// Neither changing the pace nor reading a ring is really an adjustment.
-pub fn counts(adjustment: Adjustment) -> Bool { adjustment is not (:nothing | :reading) }
+// A change of pace, a reading and a mark that's refused aren't really adjustments.
+pub fn counts(adjustment: Adjustment) -> Bool { adjustment is not (:nothing | :reading | :refused_mark) }
 
 pub fn adjust(tab: BrowserTab, adjustment: Adjustment) {
   match adjustment {
@@ -183,6 +186,9 @@ pub fn adjust(tab: BrowserTab, adjustment: Adjustment) {
       press_at(tab, 745.0, 713.0)
       tab.click("Use these")
     }
+    :mark => press_at(tab, 250.0, 740.0)
+    :refused_mark => press_at(tab, 800.0, 430.0)
+    :move_on => tab.click("Move on")
     :undone => {
       tab.click("Figure eight")
       wait(1s)

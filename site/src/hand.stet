@@ -10,6 +10,9 @@ import ./world
 pub const mouse_reach = 36.0
 const finger_reach = 72.0
 
+// A press on a mark removes it, so it has to be nearer.
+const mark_share = 0.7
+
 // `offset` is from the pointer to the post's middle, so that the post doesn't jump when it's taken.
 data Grip { pointer: Int, post: Post, offset: Point }
 
@@ -39,7 +42,7 @@ pub fn press(event: PointerEvent) {
   reach = if event.touch { finger_reach } else { mouse_reach }
   places = world.tuning.posts.places
   post = places.find_where(place => distance(place, at) <= reach and not world.is_all_laid) else {
-    if curve.encloses(whale.outline, at) { world.lure_to(at) } else { press_floor(at) }
+    if curve.encloses(whale.outline, at) { world.lure_to(at) } else { press_floor(at, reach) }
     return
   }
 
@@ -48,8 +51,16 @@ pub fn press(event: PointerEvent) {
   }
 }
 
-fn press_floor(at: Point) {
-  if world.scene.ring_near(at) is some(ring) { world.pick(ring) }
+// A press that has missed the posts goes to a mark, then a tile, and then bare floor.
+pub fn press_floor(at: Point, reach: F64) {
+  mark = world.marked_places.find_where(place => distance(place, at) <= reach * mark_share)
+  if mark is some(index) and not world.is_all_laid {
+    world.remove_mark(index)
+  } else if world.scene.ring_near(at) is some(ring) {
+    world.pick(ring)
+  } else if ground.floor.holds(at) {
+    world.set_mark(at)
+  }
 }
 
 pub fn move(event: PointerEvent) {

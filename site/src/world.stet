@@ -6,6 +6,7 @@ import ./mosaics/face
 import ./mosaics/whale
 import ./rules/body { Body }
 import ./rules/floor { Ring }
+import ./rules/marks { Refusal }
 import ./rules/picture { Picture }
 import ./rules/posts { Post }
 import ./rules/rosette { Pattern }
@@ -31,6 +32,9 @@ pub var was_unreadable = false
 // The ring that's being read. This isn't part of the work, so it isn't kept.
 pub var picked_ring: Ring? = none
 
+// Why the last press on the floor set no mark.
+pub var refusal: Refusal? = none
+
 // The floor remembers an adjustment that's been undone, so this never turns false again.
 var has_been_tuned = false
 
@@ -41,6 +45,7 @@ pub live throws = @scene.throws
 pub live landed = @scene.landed()
 pub live is_finished = @scene.engine.is_finished()
 pub live is_all_laid = @landed == @ledger.total
+pub live marked_places = @scene.floor.marks.places
 pub live pattern = @tuning.pattern()
 
 pub live body = @scene.body()
@@ -147,11 +152,12 @@ task guard_the_floor {
 
 pub fn set_pace(pace: Pace) { @pace = pace }
 
-// Puts the whale back whole. The posts and the dials stay as they are.
+// Puts the whale back whole, and clears the floor and its marks. The posts and the dials stay as
+// they are.
 pub fn start_over() {
   @tuning.lure = none
   @scene = Scene(@picture, @tuning)
-  @picked_ring = none
+  pick(none)
   keeper.take_over()
   keep()
 }
@@ -159,6 +165,7 @@ pub fn start_over() {
 // An adjustment that may leave the tuning as it was has to take over for itself.
 fn note_adjustment() {
   @has_been_tuned = true
+  @refusal = none
   keeper.take_over()
   keep()
 }
@@ -174,4 +181,22 @@ pub fn move_post(post: Post, to: Point) { @tuning.posts.move(post, to) }
 
 pub fn lure_to(place: Point) { @tuning.lure = place }
 
-pub fn pick(ring: Ring?) { @picked_ring = ring }
+pub fn set_mark(at: Point) {
+  @refusal = @scene.set_mark(at)
+  if @refusal is none { note_adjustment() }
+}
+
+pub fn remove_mark(index: Int) {
+  @scene.remove_mark(index)
+  note_adjustment()
+}
+
+pub fn move_on() {
+  @scene.move_on()
+  note_adjustment()
+}
+
+pub fn pick(ring: Ring?) {
+  @picked_ring = ring
+  @refusal = none
+}

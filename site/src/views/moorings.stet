@@ -1,4 +1,4 @@
-// The posts, the lure, and the marks on the floor that show what the tail will lay.
+// The posts, the lure, and the dots on the floor that show what the tail will lay.
 import ../hand
 import ../rules/ground
 import ../rules/posts { Post, Swing }

@@ -6,6 +6,7 @@ import ./cargo
 import ./hagfish { Hagfish }
 import ./moorings
 import ./mosaics
+import ./planning
 import ./ring
 
 // This is a little longer than the fade in stage.css.
@@ -43,6 +44,7 @@ pub view Stage() {
       <cargo.Loosened/>
       <moorings.Lure/>
       <UntilAllLaid>
+        <planning.Marks/>
         <moorings.Stumps/>
         <Hagfish body={world.body} slime={world.tuning.slime}/>
         <cargo.Carried/>

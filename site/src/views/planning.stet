@@ -1,0 +1,50 @@
+// The marks on the floor, and the part of the panel that goes with them.
+import icons { Icon }
+import ../rules/marks { Refusal }
+import ../world
+import ./ink
+
+pub view Marks() {
+  for i, at in world.marked_places key i {
+    <g class="mark" transform="translate({ink.pair(at)})" role="img" aria-label="Mark {i + 1}">
+      <circle class="clearing" r={marks.clearing}/>
+      <circle class="token" r="17"/>
+      <text>{i + 1}</text>
+    </g>
+  }
+}
+
+table reason(refusal: Refusal) -> Str {
+  :too_many  => "Six marks were already waiting, so none was set."
+  :near_edge => "That's too near an edge of the floor for a mark."
+  :near_mark => "That's too near another mark."
+  :near_spot => "That's too near a tile or a gold dot for a mark."
+  :finished  => "The floor is finished, so no more marks can be set."
+}
+
+fn advice() -> Text {
+  if world.is_all_laid { return "Every tile has been laid." }
+  match world.marked_places.size {
+    0 => "Press bare floor to mark where a rosette will grow."
+    1 => "1 mark is waiting. Press it to remove it."
+    else => "{world.marked_places.size} marks are waiting. Press one to remove it."
+  }
+}
+
+pub view Planning() {
+  // On a phone, the panel may have been scrolled past it.
+  task show_refusal {
+    restart on world.refusal
+
+    if world.refusal is not none { Window.scroll_into_view("planning") }
+  }
+
+  <section id="planning" class="planning" aria-label="Marks">
+    <p role="status" class.refused={world.refusal is not none}>
+      if world.refusal is some(refusal) { {reason(refusal)} } else { {advice()} }
+    </p>
+    <button class="small" disabled={world.is_all_laid} on.click={world.move_on()}>
+      <Icon name={icons.skip_forward}/>"Move on"
+    </button>
+  </section>
+}
