@@ -17,12 +17,14 @@
 .post circle { fill: transparent; stroke: var(--gold); stroke-width: 2; stroke-opacity: 0 }
 .post:is(:hover, :focus-visible, .held) circle { stroke-opacity: 0.9 }
 
-.lure-handle { opacity: 0; outline: none; pointer-events: none }
-.lure-handle:focus { opacity: 1 }
+.lure-handle, .floor-cursor { opacity: 0; outline: none; pointer-events: none }
+.lure-handle:focus, .floor-cursor:focus { opacity: 1 }
+.floor-cursor circle, .floor-cursor path { fill: none; stroke: #fffbe8; stroke-width: 3 }
 .lure-handle circle { fill: #0006; stroke: #fffbe8; stroke-width: 3 }
 
 .post text,
-.lure-handle text {
+.lure-handle text,
+.floor-cursor text {
   fill: #e9e4d6;
   stroke: var(--deep);
   stroke-width: 5;
@@ -50,6 +52,6 @@
 .forecast.bright { stroke-opacity: 0.85; stroke-width: 5 }
 
 @container (width < 600px) {
-  .post text, .lure-handle text { font-size: 32px; translate: 0 10px }
+  .post text, .lure-handle text, .floor-cursor text { font-size: 32px; translate: 0 10px }
   .forecast, .promised { stroke-width: 5 }
 }

@@ -60,7 +60,7 @@ fn effect(post: Post, swing: Swing) -> Text {
 }
 
 // Where an arrow key takes something. Any other key is left to the browser.
-fn nudged(from: Point, event: KeyEvent) -> Point? {
+fn nudged(from: Point, event: KeyEvent, step: F64 = key_step) -> Point? {
   way = match event.key {
     "ArrowLeft" => point(-1.0, 0.0)
     "ArrowRight" => point(1.0, 0.0)
@@ -70,7 +70,7 @@ fn nudged(from: Point, event: KeyEvent) -> Point? {
   }
 
   event.prevent_default()
-  from + way * key_step
+  from + way * step
 }
 
 fn nudge_post(post: Post, event: KeyEvent) {
@@ -109,5 +109,35 @@ pub view LureHandle() {
   >
     <circle r="24"/>
     <text y="44">"eat here"</text>
+  </g>
+}
+
+// This does for the keyboard what a press on the floor does. It stays once the floor is finished,
+// since rings can still be read.
+pub view FloorCursor() {
+  var at = point(600.0, 650.0)
+
+  fn take_key(event: KeyEvent) {
+    if nudged(@at, event, step: if event.shift { 1.0 } else { key_step }) is some(to) {
+      @at = ground.floor.nearest(to)
+    } else if event.key is "Enter" | " " {
+      event.prevent_default()
+
+      // A key that's held would set a mark and remove it by turns.
+      if not event.repeat { hand.press_floor(@at, hand.mouse_reach) }
+    }
+  }
+
+  <g
+    class="floor-cursor"
+    transform="translate({ink.pair(@at)})"
+    tabindex="0"
+    role="application"
+    aria-label="A place on the floor. The arrow keys move it, finely with Shift. Enter sets or removes a mark there, or reads a ring."
+    on.keydown={take_key(event)}
+  >
+    <circle r="24"/>
+    <path d="M-32 0h14M32 0h-14M0-32v14M0 32v-14"/>
+    <text y="52">"Enter to press"</text>
   </g>
 }

@@ -5,6 +5,7 @@ import ../reading {
   set_greedy, swing_shown, tiles_in,
 }
 import ../shapes/plane { Point, distance, point }
+import ./ring { first_reading }
 import ./stage { is_clear, post_places }
 
 with test_tabs
@@ -192,4 +193,35 @@ test "a saved picture shows no marks, and no ring picked out" {
   expect marks_shown(tab).size == 1 and ring_read(tab).size == 3
   tab.click("Save picture")
   expect tab.downloads()[1].text() == tab.downloads()[0].text()
+}
+
+fn press_keys(tab: BrowserTab, presses: [(Str, Int)]) {
+  for (key, times) in presses {
+    for _ in 0..times { tab.press(key) }
+  }
+}
+
+test "the keyboard alone can set and remove a mark, move on, read a ring and use it" {
+  set_time_limit(120s)
+  tab = open_page()
+  wait(1s)
+  press_keys(tab, [("tab", 5), ("left", 20), ("shift+down", 2), ("enter", 1)])
+  expect marks_shown(tab) == ["1 at 300, 652"]
+  tab.press("space")
+  expect marks_shown(tab) == []
+
+  tab.key_down("enter")
+  tab.key_repeat("enter")
+  tab.key_up("enter")
+  press_keys(tab, [("tab", 1), ("enter", 1)])
+  expect marks_shown(tab).size == 1 and are_round(dots_of(tab, ".forecast"), 300.0, 652.0)
+
+  tab.type("Slime", "9")
+  tab.focus(css(".floor-cursor"))
+  press_keys(tab, [("right", 30), ("down", 4), ("enter", 1)])
+  expect ring_read(tab) == first_reading and tiles_in(tab, ".picked").size == 7
+  press_keys(tab, [("tab", 2), ("enter", 1)])
+  expect tab.value("Slime") == "4"
+  press_keys(tab, [("tab", 1), ("enter", 1), ("tab", 1)])
+  expect ring_read(tab) == [] and tab.is_focused("Simple")
 }

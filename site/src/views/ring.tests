@@ -71,12 +71,18 @@ test "Escape, the close button and Start over each end a reading" {
   }
 }
 
-test "the rings of a finished floor can be read" {
+test "the rings of a finished floor can be read, by the pointer or the keyboard" {
   set_time_limit(120s)
   tab = open_on(finished_work(), "tab")
   press_at(tab, 745.0, 713.0)
   expect ring_read(tab)[0] == "6 petals, 70% deep, 30% curl"
   expect tiles_in(tab, ".picked").size == 7
+
+  tab.press("escape")
+  tab.focus(css(".floor-cursor"))
+  for key in List.filled(10, "right") + List.filled(4, "down") + ["enter"] { tab.press(key) }
+
+  expect ring_read(tab)[0] == "6 petals, 70% deep, 30% curl"
 }
 
 test "on a phone, a reading comes into view wherever the panel has been scrolled to" {

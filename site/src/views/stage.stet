@@ -52,6 +52,7 @@ pub view Stage() {
         <moorings.Handles/>
         <moorings.LureHandle/>
       </UntilAllLaid>
+      <moorings.FloorCursor/>
     </Layer>
   </div>
 }

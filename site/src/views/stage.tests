@@ -7,9 +7,10 @@ pub fn post_places(tab: BrowserTab) -> List<Text?> {
   each_match(tab, ".post").map(post => tab.attribute(css(post), "transform"))
 }
 
-// Whether nothing at all is drawn over the mosaics.
+// Whether nothing at all is drawn over the mosaics. The cursor only shows while it has the focus.
 pub fn is_clear(tab: BrowserTab) -> Bool {
-  tab.count(css("#water > :not(.loosened)")) == 0 and tab.attribute(css(".loosened"), "d") == ""
+  tab.count(css("#water > :not(.loosened, .floor-cursor:not(:focus))")) == 0
+    and tab.attribute(css(".loosened"), "d") == ""
 }
 
 test "the hagfish and posts fade from a finished floor, even in a pause, until it's started over" {
@@ -19,7 +20,7 @@ test "the hagfish and posts fade from a finished floor, even in a pause, until i
   finish_whale(tab)
   tab.click("Pause")
   expect tab.count(css(".fading .hagfish")) == 1 and tab.count(css(".fading .post")) == 3
-  expect tab.count(css(".stage [tabindex]")) == 0
+  expect tab.count(css(".stage [tabindex]")) == 1 and tab.count(css(".floor-cursor[tabindex]")) == 1
   wait(3.5s)
   expect is_clear(tab)
 
@@ -32,7 +33,7 @@ test "the hagfish and posts fade from a finished floor, even in a pause, until i
   tab.click("Start over")
   tab.click("Mend it")
   expect tab.is_visible(css(".stage .hagfish")) and tab.count(css(".fading")) == 0
-  expect post_places(tab) == posts and tab.count(css(".stage [tabindex]")) == 4
+  expect post_places(tab) == posts and tab.count(css(".stage [tabindex]")) == 5
 }
 
 test "nothing fades while a tile is adrift, and a post that's held is let go as the last lands" {
