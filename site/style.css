@@ -88,6 +88,12 @@ main {
 .buttons .segmented { display: flex; grid-column: 1 / -1; width: 100% }
 .buttons .segmented button { flex: 1 }
 
+/* A reading can make the panel taller than a laptop's window, and Pause has to stay at hand. */
+@media (min-width: 901px) and (min-height: 560px) {
+  .panel { padding-bottom: 0; scroll-padding-bottom: 6.5rem }
+  .buttons { position: sticky; bottom: 0; z-index: 2; padding: 0.4rem 0 0.6rem; background: var(--deep) }
+}
+
 /* On a tall screen the panel goes underneath, and the seabed stays in view while it scrolls. */
 @media (max-width: 600px), (max-width: 900px) and (min-height: 700px) {
   :root {

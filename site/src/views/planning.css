@@ -1,8 +1,12 @@
-.clearing { fill: none; stroke: var(--slime); stroke-opacity: 0.3; stroke-width: 1.5; stroke-dasharray: 3 7 }
-.token { fill: var(--deep); stroke: var(--slime); stroke-width: 2.5; cursor: pointer }
+.clearing { fill: none; stroke: var(--slime); stroke-opacity: 0.14; stroke-width: 1.5 }
+.token { fill: transparent; stroke: var(--slime); stroke-width: 2; cursor: pointer }
 
 .mark text {
   fill: var(--slime);
+  stroke: var(--deep);
+  stroke-width: 4;
+  stroke-linejoin: round;
+  paint-order: stroke;
   font: 600 20px var(--font-sans);
   text-anchor: middle;
   dominant-baseline: central;

@@ -4,6 +4,7 @@ import ../rules/marks { Refusal }
 import ../world
 import ./ink
 
+// These are over the hagfish, which may be paused on one, so they're hollow to hide little of it.
 pub view Marks() {
   for i, at in world.marked_places key i {
     <g class="mark" transform="translate({ink.pair(at)})" role="img" aria-label="Mark {i + 1}">

@@ -154,3 +154,17 @@ test "rings from before the posts were recorded are read without Use these, and 
 fn tile_on(tab: BrowserTab, dots: [Point]) -> Point? {
   tiles_in(tab, ".settled").first_where(tile => dots.any(dot => distance(dot, tile) < 3.0))
 }
+
+test "on a laptop, a reading leaves Pause in view, and Pause doesn't hide a dial that has the focus" {
+  set_time_limit(120s)
+  tab = open_page()
+  tab.resize(1280, 640)
+  press_at(tab, 745.0, 713.0)
+  pause = tab.bounding_box("Pause")
+  expect ring_read(tab) == first_reading and pause.y + pause.height <= 640.0
+  tab.focus("Use these")
+  for _ in 0..5 { tab.press("tab") }
+
+  expect tab.is_focused("Slime")
+  expect tab.bounding_box("Slime").y + tab.bounding_box("Slime").height <= pause.y
+}

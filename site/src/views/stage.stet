@@ -44,11 +44,11 @@ pub view Stage() {
       <cargo.Loosened/>
       <moorings.Lure/>
       <UntilAllLaid>
-        <planning.Marks/>
         <moorings.Stumps/>
         <Hagfish body={world.body} slime={world.tuning.slime}/>
         <cargo.Carried/>
         <cargo.Drifting/>
+        <planning.Marks/>
         <moorings.Handles/>
         <moorings.LureHandle/>
       </UntilAllLaid>
