@@ -169,7 +169,9 @@ pub type Adjustment =
   | move_on
 
 // A change of pace, a reading and a mark that's refused aren't really adjustments.
-pub fn counts(adjustment: Adjustment) -> Bool { adjustment is not (:nothing | :reading | :refused_mark) }
+pub fn counts(adjustment: Adjustment) -> Bool {
+  adjustment is not (:nothing | :reading | :refused_mark)
+}
 
 pub fn adjust(tab: BrowserTab, adjustment: Adjustment) {
   match adjustment {

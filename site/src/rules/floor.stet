@@ -56,6 +56,26 @@ pub type Floor {
   claim every _, ring in @spare {
     every wreath in ring { is_on_floor(wreath) }
   }
+  // No ring has a spot within 60 units of a waiting mark.
+  claim every ring in @rings { keeps_clear(ring.spots, @marks.places) }
+  // Once a ring has been begun, neither its spots nor what it says ever change.
+  claim every pub method { keeps_rings(old @rings, @rings) }
+  // Only a tile's settling touches a gold dot, or begins a ring.
+  claim every pub method except [settle] {
+    identical(@waiting, old @waiting)
+      and identical(@spare, old @spare)
+      and identical(@rings, old @rings)
+  }
+
+spec fn keeps_clear(spots: [Spot], places: [Point]) -> Bool {
+  every spot in spots {
+    every mark in places { distance(spot.at, mark) >= 60.0 }
+  }
+}
+
+pub spec fn keeps_rings(before: [Ring], after: [Ring]) -> Bool {
+  before.size <= after.size and every i, ring in before { identical(after[i], ring) }
+}
 
 spec fn is_on_floor(wreath: [Spot]) -> Bool {
   every spot in wreath { ground.floor.holds(spot.at) }
@@ -95,6 +115,9 @@ fn Floor.follow(edit self, plans: [Plan]) {
 pub fn Floor.settle(edit self, stone: Stone, pattern: Pattern) -> Spot {
   claim ground.floor.holds(result.at)
 
+  // Any ring that this begins says that it was made by this pattern.
+  claim every i in old @rings.size..@rings.size { identical(@rings[i].pattern, pattern) }
+
   // A ring may have no room at all, but a new rosette's heart always has some.
   loop {
     if @waiting.get_or_insert(stone, []).pop() is some(spot) {
@@ -115,6 +138,25 @@ pub fn Floor.settle(edit self, stone: Stone, pattern: Pattern) -> Spot {
 fn Floor.begin_ring(edit self, pattern: Pattern) -> List<Wreath> {
   claim every wreath in result { is_on_floor(wreath) }
 
+  // A new rosette begins on the first mark and uses it up. No other ring uses one.
+  spec was_growing = old @growing(pattern.swing.aim) is not none
+  spec marked = old @marks.places
+  claim if was_growing or marked.is_empty() {
+    identical(@marks, old @marks)
+  } else {
+    @latest?.middle == marked[0] and @latest?.is_on_mark == true and @marks.places == marked[1..]
+  }
+
+  // Its last ring or Move on ends a rosette. Nothing else does while a mark waits, or if it began
+  // on one.
+  claim if old @latest is some(last) and not last.is_finished() and not old @has_moved_on {
+    if last.is_on_mark or not marked.is_empty() {
+      was_growing and identical(@latest?.middle, some(last.middle))
+    }
+  } else {
+    not was_growing
+  }
+
   var rosette = @rosette_for(pattern.swing.aim)
   if @growing(pattern.swing.aim) is none {
     if @latest is some(latest) { @earlier.push(latest) }
@@ -123,7 +165,11 @@ fn Floor.begin_ring(edit self, pattern: Pattern) -> List<Wreath> {
   }
 
   var ring = List<Wreath>()
-  for wreath in rosette.grow(pattern) { ring.push(@reserve(wreath, rosette)) }
+  for wreath in rosette.grow(pattern) {
+    invariant every done in ring { keeps_clear(done, @marks.places) }
+
+    ring.push(@reserve(wreath, rosette))
+  }
 
   @latest = rosette
   @rings.push(Ring { spots: spots_of(ring), pattern })
@@ -132,7 +178,7 @@ fn Floor.begin_ring(edit self, pattern: Pattern) -> List<Wreath> {
 
 // Takes those of the spots that are open, and gives them.
 fn Floor.reserve(edit self, spots: [Spot], rosette: Rosette) -> Wreath {
-  claim is_on_floor(result)
+  claim is_on_floor(result) and keeps_clear(result, @marks.places)
 
   var reserved = List<Spot>()
   for spot in spots {
@@ -203,6 +249,17 @@ pub fn Floor.focus(self, aim: Point) -> Point {
 
 // Gives the reason if the mark isn't set.
 pub fn Floor.set_mark(edit self, at: Point) -> Refusal? {
+  spec is_bare = every ring in old @rings {
+    every spot in ring.spots { distance(spot.at, at) >= 60.0 }
+  }
+
+  claim (result is none) == (is_bare and (old @marks).has_room_for(at))
+  claim if result is none {
+    @marks.places == old @marks.places + [at]
+  } else {
+    identical(self, old self)
+  }
+
   var marks = @marks
   if marks.set(at) is some(refusal) { return refusal }
   if not @rings.all(ring => ring.spots.all(spot => is_clear_of(at, spot.at))) { return :near_spot }
@@ -212,12 +269,16 @@ pub fn Floor.set_mark(edit self, at: Point) -> Refusal? {
 }
 
 pub fn Floor.remove_mark(edit self, index: Int) {
+  claim @marks.places == (old @marks.places)[..index] + (old @marks.places)[index + 1..]
+
   @marks.remove(index)
   @record_plan()
 }
 
 // Ends the growing rosette. Its open rings are still filled.
 pub fn Floor.move_on(edit self) {
+  claim identical(@marks, old @marks) and every aim: Point { @growing(aim) is none }
+
   @has_moved_on = true
   @record_plan()
 }

@@ -14,11 +14,26 @@ pub type Refusal = too_many | near_edge | near_mark | near_spot | finished
 
 // These are in the order that they were set.
 pub type Marks { pub readonly places: List<Point> }
+  claim @places.size <= 6
+  claim every at in @places { 106.0 <= at.x <= 1094.0 and 460.0 <= at.y <= 834.0 }
+  claim every later, at in @places {
+    every earlier in 0..later { distance(@places[earlier], at) >= 120.0 }
+  }
 
 pub fn Marks.new() -> Marks { Marks { places: [] } }
 
+pub spec fn Marks.has_room_for(self, at: Point) -> Bool {
+  @places.size < 6
+    and 106.0 <= at.x <= 1094.0
+    and 460.0 <= at.y <= 834.0
+    and every other in @places { distance(other, at) >= 120.0 }
+}
+
 // Gives the reason if the mark isn't set. The floor has to see that no spot is in its clearing.
 pub fn Marks.set(edit self, at: Point) -> Refusal? {
+  claim (result is none) == (old self).has_room_for(at)
+  claim if result is none { @places == old @places + [at] } else { identical(self, old self) }
+
   if @places.size >= most { return :too_many }
   if not marking_ground.holds(at) { return :near_edge }
   if not @places.all(other => distance(other, at) >= least_gap) { return :near_mark }

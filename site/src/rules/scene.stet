@@ -4,7 +4,7 @@ import json { Json }
 import ../shapes/plane { Point, distance, is_angle }
 import ./body { Body }
 import ./engine { Engine, kept_pace, runs_add_up }
-import ./floor { Floor, Plan, Ring, Spell }
+import ./floor { Floor, Plan, Ring, Spell, keeps_rings }
 import ./marks { Refusal }
 import ./picture { Picture }
 import ./pose { Sway, pose, turned }
@@ -59,6 +59,9 @@ pub type Scene {
   claim every pub method { @now_ms >= old @now_ms and keeps_floor(old self, self) }
   // Only the passing of time can touch a knot or a tile.
   claim every pub method except [advance] { identical(@engine, old @engine) }
+  // No ring is ever changed, and only the passing of time can touch a gold dot.
+  claim every pub method { keeps_rings(old @floor.rings, @floor.rings) }
+  claim every pub method except [advance] { identical(@floor.promised(), old @floor.promised()) }
 
 // Whether each tile that was on the floor still is, with the same spot and the same way down to it.
 spec fn keeps_floor(before: Scene, after: Scene) -> Bool {

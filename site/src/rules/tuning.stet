@@ -48,3 +48,18 @@ pub fn Tuning.repeating(self, pattern: Pattern) -> Tuning? {
     slime: pattern.slime(),
   }
 }
+
+// Whatever has been changed since, the posts, the kind of knot and the slime come back exactly, and
+// the other dials and the lure stay.
+pub proof fn repeats(then: Tuning, now: Tuning) {
+  claim then.pattern().kind() == then.tie.kind and then.pattern().slime() == then.slime
+  claim now.repeating(then.pattern()) is some(back)
+    and identical(back.posts, then.posts)
+    and back.tie == Tie { kind: then.tie.kind, girth: now.tie.girth }
+    and back.slime == then.slime
+    and back.knots == now.knots
+    and identical(back.lure, now.lure)
+
+  // Rounding leaves the spread well within half a notch of its slime.
+  prove (then.pattern().spread / 0.3 - F64(then.slime)).abs() <= 0.001
+}

@@ -63,6 +63,18 @@ test "marks are set, refused, removed and numbered again" {
   expect said(tab) == "5 marks are waiting. Press one to remove it."
 }
 
+test "removing a mark takes over from another tab, and is kept" {
+  set_time_limit(120s)
+  first = open_paused()
+  press_at(first, 250.0, 740.0)
+  press_at(first, 1000.0, 520.0)
+  second = open_page()
+  expect marks_shown(second) == ["1 at 250, 740", "2 at 1000, 520"]
+  press_at(first, 250.0, 740.0)
+  second.reload()
+  expect marks_shown(second) == ["1 at 1000, 520"]
+}
+
 test "a finger sets and removes a mark, and a press goes to a post ahead of it" {
   set_time_limit(120s)
   tab = open_paused()
