@@ -120,6 +120,8 @@ pub fn Floor.settle(edit self, stone: Stone, pattern: Pattern) -> Spot {
 
   // A ring may have no room at all, but a new rosette's heart always has some.
   loop {
+    invariant every i in old @rings.size..@rings.size { identical(@rings[i].pattern, pattern) }
+
     if @waiting.get_or_insert(stone, []).pop() is some(spot) {
       @settled += 1
       return spot
@@ -137,6 +139,7 @@ pub fn Floor.settle(edit self, stone: Stone, pattern: Pattern) -> Spot {
 
 fn Floor.begin_ring(edit self, pattern: Pattern) -> List<Wreath> {
   claim every wreath in result { is_on_floor(wreath) }
+  claim @rings.size == old @rings.size + 1 and identical(@rings[old @rings.size].pattern, pattern)
 
   // A new rosette begins on the first mark and uses it up. No other ring uses one.
   spec was_growing = old @growing(pattern.swing.aim) is not none
