@@ -44,6 +44,19 @@ test "the first rosette gets all its rings, and the next two begin on the marks 
   expect visit.engine.ledger.picture == [] and visit.engine.ledger.loads == []
 }
 
+test "a mark that's been moved lays the floor that it would have if it had been set there" {
+  places = [point(200.0, 600.0), point(1000.0, 520.0)]
+  var moved = marked_visit([point(250.0, 740.0), places[1]]), direct = marked_visit(places)
+  moved.move_mark(0, places[0])
+  expect moved.floor.marks.places == places
+  while moved.landed() < 1818 {
+    moved.advance(1000, Tuning {})
+    direct.advance(1000, Tuning {})
+  }
+
+  expect middles(moved.floor)[1..3] == places and moved == direct
+}
+
 test "no drag makes the tail abandon a rosette while a mark waits, or one that began on a mark" {
   var visit = marked_visit([point(250.0, 740.0)]), dials = Tuning {}
   dials.posts.move(2, point(900.0, 700.0))

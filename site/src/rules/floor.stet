@@ -271,6 +271,11 @@ pub fn Floor.set_mark(edit self, at: Point) -> Refusal? {
   none
 }
 
+pub fn Floor.move_mark(edit self, index: Int, to: Point) {
+  @marks.move(index, to, @rings.flat_map(ring => ring.spots.map(spot => spot.at)))
+  @record_plan()
+}
+
 pub fn Floor.remove_mark(edit self, index: Int) {
   claim @marks.places == (old @marks.places)[..index] + (old @marks.places)[index + 1..]
 

@@ -161,6 +161,46 @@ test "a mark is set right up to each limit, and refused just past it" {
   }
 }
 
+test "a mark is moved right up to each limit, and no further" {
+  var floor = Floor()
+  _ = floor.settle(:gold, pattern_of(5, 50))
+  (first, last) = (point(300.0, 600.0), point(1000.0, 600.0))
+  for place in [first, point(480.0, 780.0), last] { expect floor.set_mark(place) is none }
+
+  for (to, reached) in [
+    ((481.0, 780.0), (481.0, 780.0)),
+    ((106.0, 460.0), (106.0, 460.0)), ((-500.0, 100.0), (106.0, 460.0)),
+    ((1094.0, 834.0), (1094.0, 834.0)), ((700.0, 900.0), (700.0, 834.0)),
+    ((420.0, 600.0), (420.0, 600.0)), ((350.0, 600.0), (420.01, 600.0)),
+    // The heart's spot at (611, 650) is only promised.
+    ((671.0, 650.0), (671.0, 650.0)), ((630.0, 650.0), (671.01, 650.0)),
+    // There's no room between the last mark and the edge, and no way off its very middle.
+    ((1090.0, 600.0), (480.0, 780.0)), ((1000.0, 600.0), (480.0, 780.0)),
+  ] {
+    var trial = copy floor
+    trial.move_mark(1, point(to.0, to.1))
+    places = trial.marks.places
+    expect distance(places[1], point(reached.0, reached.1)) < 1e-9
+    expect places == [first, places[1], last]
+  }
+}
+
+test "a mark that's drawn round a rosette, too near it, slides along the rim" {
+  pattern = pattern_of(each(3, 6, 9), each(0, 100))
+  var floor = Floor()
+  for _ in 0..5 { _ = floor.begin_ring(pattern) }
+
+  spots = floor.rings.flat_map(ring => ring.spots)
+  reach = spots.map(spot => distance(spot.at, aim)).max() else panic("no spots")
+  expect floor.set_mark(point(900.0, 650.0)) is none
+  for degrees in 0..360 by 3 {
+    to = aim + heading(F64(degrees) * tau / 360.0) * (reach + 20.0)
+    floor.move_mark(0, to)
+    mark = floor.marks.places[0]
+    expect spots.all(spot => distance(spot.at, mark) >= 60.0) and distance(mark, to) < 41.0
+  }
+}
+
 test "a mark's rosette has its whole heart, however near an earlier one has grown" {
   pattern = pattern_of(each(3, 6, 9), each(0, 100))
   for away in 60..220 by 4 {
@@ -229,10 +269,11 @@ test "a floor isn't laid from plans that no visitor could have made" {
   }
 }
 
-test "setting and removing marks over and over doesn't swell what's kept" {
+test "setting, moving and removing marks over and over doesn't swell what's kept" {
   var floor = Floor()
   for _ in 0..100 {
     _ = floor.set_mark(aim)
+    floor.move_mark(0, point(200.0, 600.0))
     floor.remove_mark(0)
   }
 

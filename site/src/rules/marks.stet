@@ -1,5 +1,5 @@
 // The places where a visitor has asked for rosettes to begin.
-import ../shapes/plane { Point, distance }
+import ../shapes/plane { Point, distance, toward }
 import ./ground
 
 const most = 6
@@ -9,6 +9,9 @@ pub const clearing = 60.0
 
 const least_gap = 120.0
 const marking_ground = ground.floor.inset(clearing)
+
+// Sliding off one tile can bring a mark up against the next, so it may take several tries.
+const most_slides = 12
 
 pub type Refusal = too_many | near_edge | near_mark | near_spot | finished
 
@@ -39,6 +42,39 @@ pub fn Marks.set(edit self, at: Point) -> Refusal? {
   if not @places.all(other => distance(other, at) >= least_gap) { return :near_mark }
   @places.push(at)
   none
+}
+
+// Moves a mark to `to`, or else slides it round the spots and marks that are in its way. It stays
+// where it is if that would wedge it, or bring it no nearer.
+pub fn Marks.move(edit self, index: Int, to: Point, spots: [Point]) {
+  var at = marking_ground.nearest(to)
+  for _ in 0..most_slides {
+    if @fits(index, at, spots) {
+      if distance(at, to) <= distance(@places[index], to) { @places[index] = at }
+      return
+    }
+
+    at = marking_ground.nearest(@slid(index, at, spots))
+  }
+}
+
+fn Marks.fits(self, index: Int, at: Point, spots: [Point]) -> Bool {
+  for i, other in @places {
+    if i != index and distance(other, at) < least_gap { return false }
+  }
+
+  marking_ground.holds(at) and spots.all(spot => is_clear_of(at, spot))
+}
+
+// The nearest place that's just clear of whatever crowds `at` most.
+fn Marks.slid(self, index: Int, at: Point, spots: [Point]) -> Point {
+  var obstacles = spots.map(spot => (spot, clearing))
+  for i, other in @places {
+    if i != index { obstacles.push((other, least_gap)) }
+  }
+
+  (worst, gap) = obstacles.min_by(((place, room)) => distance(place, at) - room) else return at
+  worst + toward(worst, at) * (gap + 0.01)
 }
 
 pub fn Marks.remove(edit self, index: Int) { _ = @places.remove(index) }

@@ -199,6 +199,8 @@ pub fn Scene.set_mark(edit self, at: Point) -> Refusal? {
   if @landed() == @engine.ledger.total { :finished } else { @floor.set_mark(at) }
 }
 
+pub fn Scene.move_mark(edit self, index: Int, to: Point) { @floor.move_mark(index, to) }
+
 pub fn Scene.remove_mark(edit self, index: Int) { @floor.remove_mark(index) }
 
 pub fn Scene.move_on(edit self) { @floor.move_on() }

@@ -325,6 +325,18 @@ fn may_mark(at: Point, waiting: [Point], scene: Scene) -> Bool {
     and waiting.all(other => distance(other, at) >= 120.0)
 }
 
+// A mark goes just where it's sent if it could have been set there, and never where it couldn't.
+fn move_any_mark(edit scene: Scene, edit waiting: List<Point>, edit rng: random.Rng) {
+  index = rng.below(waiting.size)
+  from = waiting.remove(index)
+  to = from + point(rng.float() - 0.5, rng.float() - 0.5) * [30.0, 300.0, 1500.0][rng.below(3)]
+  scene.move_mark(index, to)
+  at = scene.floor.marks.places[index]
+  expect (at == to) == may_mark(to, waiting, scene)
+  expect may_mark(at, waiting, scene) and distance(at, to) <= distance(from, to)
+  waiting.insert(index, at)
+}
+
 test "through random marks, moves and returns, marks are used in order and every tile lands" {
   set_time_limit(300s)
   var rng = random.new(each(1, 2, 3, 4)), tuning = Tuning {}, waiting = List<Point>(), used = 0
@@ -332,6 +344,10 @@ test "through random marks, moves and returns, marks are used in order and every
   for _ in 0..5000 {
     if scene.landed() == 1818 { break }
     (laid, promised, engine) = (scene.throws, scene.floor.promised(), scene.engine)
+    if not waiting.is_empty() and rng.below(2) == 0 {
+      move_any_mark(edit scene, edit waiting, edit rng)
+    }
+
     match rng.below(8) {
       0 | 1 => scene.move_on()
       2 if not waiting.is_empty() => {
