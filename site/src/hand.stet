@@ -4,7 +4,7 @@ import ./rules/ground
 import ./rules/posts { Post }
 import ./shapes/curve
 import ./shapes/plane { Point, distance, point }
-import ./world
+import ./world { Mark }
 
 // A press this near to a post takes hold of it. A finger is given more room than a mouse.
 pub const mouse_reach = 36.0
@@ -13,8 +13,13 @@ const finger_reach = 72.0
 // A press on a mark removes it, so it has to be nearer.
 const mark_share = 0.7
 
-// `offset` is from the pointer to the post's middle, so that the post doesn't jump when it's taken.
-data Grip { pointer: Int, post: Post, offset: Point }
+// A press becomes a drag once the pointer has been more than this many pixels from where it began.
+const press_slack = 6.0
+
+pub type Piece = post(Post) | mark(id: Int)
+
+// `offset` is from the pointer to the piece's middle, so that it doesn't jump when it's taken.
+data Grip { pointer: Int, piece: Piece, offset: Point, first_pixel: Point, is_drag: Bool = false }
 
 var grips: List<Grip> = []
 
@@ -26,37 +31,67 @@ pub fn is_pointing_at(place: Point) -> Bool {
   @hovering is some(at) and distance(place, at) <= mouse_reach
 }
 
-pub fn is_holding(post: Post) -> Bool { @grips.any(grip => grip.post == post) }
+pub fn is_holding(piece: Piece) -> Bool { @grips.any(grip => grip.piece == piece) }
 
-pub live is_dragging = not @grips.is_empty()
+// A mark may be used up while it's held.
+pub live is_dragging = @grips.any(grip => match grip.piece {
+  :post(_) => true
+  :mark(id) => world.index_of_mark(id) is not none
+})
 
 // The event gives pixels on the screen, and the seabed may be drawn at any size.
 fn place_of(event: PointerEvent) -> Point {
   point(event.x, event.y) * (ground.seabed.right / event.width)
 }
 
+fn pixel_of(event: PointerEvent) -> Point { point(event.client_x, event.client_y) }
+
+fn Grip.has_strayed(self, event: PointerEvent) -> Bool {
+  @is_drag or distance(pixel_of(event), @first_pixel) > press_slack
+}
+
+// A press goes to a post, then a mark, then the whale or the floor.
 pub fn press(event: PointerEvent) {
   if event.button != 0 { return }
-  release(event)
+  cancel(event)
   at = place_of(event)
   reach = if event.touch { finger_reach } else { mouse_reach }
   places = world.tuning.posts.places
-  post = places.find_where(place => distance(place, at) <= reach and not world.is_all_laid) else {
-    if curve.encloses(whale.outline, at) { world.lure_to(at) } else { press_floor(at, reach) }
-    return
-  }
-
-  if not is_holding(post) {
-    @grips.push(Grip { pointer: event.id, post, offset: places[post] - at })
+  post_near = places.find_where(place => distance(place, at) <= reach and not world.is_all_laid)
+  if post_near is some(post) {
+    take_hold(event, :post(post), places[post])
+  } else if mark_near(at, reach) is some(mark) {
+    take_hold(event, :mark(mark.id), mark.at)
+  } else if curve.encloses(whale.outline, at) {
+    world.lure_to(at)
+  } else {
+    press_floor(at)
   }
 }
 
-// A press that has missed the posts goes to a mark, then a tile, and then bare floor.
-pub fn press_floor(at: Point, reach: F64) {
-  mark = world.marked_places.find_where(place => distance(place, at) <= reach * mark_share)
-  if mark is some(index) and not world.is_all_laid {
-    world.remove_mark(index)
-  } else if world.scene.ring_near(at) is some(ring) {
+// The keyboard's cursor passes under posts, and can't drag, so it removes a mark at once.
+pub fn press_by_key(at: Point) {
+  if mark_near(at, mouse_reach) is some(mark) {
+    world.remove_mark(mark.id)
+  } else {
+    press_floor(at)
+  }
+}
+
+fn mark_near(at: Point, reach: F64) -> Mark? {
+  if world.is_all_laid { return none }
+  world.waiting_marks.first_where(mark => distance(mark.at, at) <= reach * mark_share)
+}
+
+fn take_hold(event: PointerEvent, piece: Piece, middle: Point) {
+  if is_holding(piece) { return }
+  offset = middle - place_of(event)
+  @grips.push(Grip { pointer: event.id, piece, offset, first_pixel: pixel_of(event) })
+}
+
+// A press that has missed the marks goes to a tile, and then bare floor.
+fn press_floor(at: Point) {
+  if world.scene.ring_near(at) is some(ring) {
     world.pick(ring)
   } else if ground.floor.holds(at) {
     world.set_mark(at)
@@ -65,14 +100,25 @@ pub fn press_floor(at: Point, reach: F64) {
 
 pub fn move(event: PointerEvent) {
   if not event.touch { @hovering = place_of(event) }
-  if @grips.first_where(grip => grip.pointer == event.id) is some(grip) {
-    world.move_post(grip.post, place_of(event) + grip.offset)
+  held = @grips.find_where(grip => grip.pointer == event.id) else return
+  @grips[held].is_drag = @grips[held].has_strayed(event)
+  to = place_of(event) + @grips[held].offset
+  match @grips[held].piece {
+    :post(post) => world.move_post(post, to)
+    :mark(id) => world.move_mark(id, to)
   }
 }
 
-pub fn release(event: PointerEvent) { @grips.retain(grip => grip.pointer != event.id) }
+pub fn release(event: PointerEvent) {
+  grip = @grips.first_where(it => it.pointer == event.id) else return
+  if grip.piece is :mark(id) and not grip.has_strayed(event) { world.remove_mark(id) }
+  cancel(event)
+}
 
-// The posts fade once the floor is finished, even one that's being held.
+// Lets go without removing anything.
+pub fn cancel(event: PointerEvent) { @grips.retain(grip => grip.pointer != event.id) }
+
+// The posts and marks fade once the floor is finished, even one that's being held.
 task let_go {
   run while world.is_all_laid
 

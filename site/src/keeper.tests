@@ -11,9 +11,9 @@ with test_tabs
 
 const unreadable = "Your earlier work couldn't be read, so this is a fresh start."
 const refused = "This work isn't being kept, since the browser's storage is full or turned off."
-const displaced = "This work isn't being kept, since another tab has taken over. Move a dial or a post to keep it instead."
+pub const displaced = "This work isn't being kept, since another tab has taken over. Move a dial or a post to keep it instead."
 
-fn notices(tab: BrowserTab) -> List<Text> { tab.texts(css(".notices p")) }
+pub fn notices(tab: BrowserTab) -> List<Text> { tab.texts(css(".notices p")) }
 
 fn kept_text(tab: BrowserTab) -> Text {
   tab.stored(:local, work_key) else panic("the work should be kept")

@@ -35,6 +35,13 @@ pub var picked_ring: Ring? = none
 // Why the last press on the floor set no mark.
 pub var refusal: Refusal? = none
 
+// A mark's number changes when an earlier one goes, so whatever has hold of it goes by its id.
+pub data Mark { key id: Int, at: Point }
+
+// Marks are only used up from the front, so the last of these are the ids of those that wait.
+var mark_ids: List<Int> = []
+var next_mark_id = 0
+
 // The floor remembers an adjustment that's been undone, so this never turns false again.
 var has_been_tuned = false
 
@@ -45,7 +52,12 @@ pub live throws = @scene.throws
 pub live landed = @scene.landed()
 pub live is_finished = @scene.engine.is_finished()
 pub live is_all_laid = @landed == @ledger.total
-pub live marked_places = @scene.floor.marks.places
+live marked_places = @scene.floor.marks.places
+
+pub live waiting_marks = List.filled_by(@marked_places.size, i => {
+  Mark { id: @mark_ids[@mark_ids.size - @marked_places.size + i], at: @marked_places[i] }
+})
+
 pub live pattern = @tuning.pattern()
 
 pub live body = @scene.body()
@@ -62,6 +74,7 @@ task open {
     @tuning = kept.tuning
     @pace = kept.pace
     @has_been_tuned = kept.has_been_tuned
+    for _ in 0..@marked_places.size { add_mark_id() }
   } else {
     @scene = opening_scene(whole)
     @was_unreadable = earlier is not none
@@ -183,11 +196,30 @@ pub fn lure_to(place: Point) { @tuning.lure = place }
 
 pub fn set_mark(at: Point) {
   @refusal = @scene.set_mark(at)
-  if @refusal is none { note_adjustment() }
+  if @refusal is not none { return }
+  add_mark_id()
+  note_adjustment()
 }
 
-pub fn remove_mark(index: Int) {
+fn add_mark_id() {
+  @mark_ids.push(@next_mark_id)
+  @next_mark_id += 1
+}
+
+// Gives none for a mark that has been used up or removed.
+pub fn index_of_mark(id: Int) -> Int? { @waiting_marks.find_where(mark => mark.id == id) }
+
+pub fn move_mark(id: Int, to: Point) {
+  index = index_of_mark(id) else return
+  from = @marked_places[index]
+  @scene.move_mark(index, to)
+  if @marked_places[index] != from { note_adjustment() }
+}
+
+pub fn remove_mark(id: Int) {
+  index = index_of_mark(id) else return
   @scene.remove_mark(index)
+  @mark_ids.retain(other => other != id)
   note_adjustment()
 }
 

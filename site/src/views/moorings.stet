@@ -33,7 +33,7 @@ pub view Handles() {
     <g
       class="post"
       class.pointed-at={hand.is_pointing_at(at)}
-      class.held={hand.is_holding(post)}
+      class.held={hand.is_holding(:post(post))}
       transform="translate({ink.pair(at)})"
       tabindex={@tab_stop}
       role="application"
@@ -124,7 +124,7 @@ pub view FloorCursor() {
       event.prevent_default()
 
       // A key that's held would set a mark and remove it by turns.
-      if not event.repeat { hand.press_floor(@at, hand.mouse_reach) }
+      if not event.repeat { hand.press_by_key(@at) }
     }
   }
 

@@ -1,5 +1,6 @@
 .clearing { fill: none; stroke: var(--slime); stroke-opacity: 0.14; stroke-width: 1.5 }
-.token { fill: transparent; stroke: var(--slime); stroke-width: 2; cursor: pointer }
+.token { fill: transparent; stroke: var(--slime); stroke-width: 2; cursor: grab }
+.mark.held .token { cursor: grabbing }
 
 .mark text {
   fill: var(--slime);

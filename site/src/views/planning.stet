@@ -1,13 +1,20 @@
 // The marks on the floor, and the part of the panel that goes with them.
 import icons { Icon }
+import ../hand
 import ../rules/marks { Refusal }
 import ../world
 import ./ink
 
 // These are over the hagfish, which may be paused on one, so they're hollow to hide little of it.
 pub view Marks() {
-  for i, at in world.marked_places key i {
-    <g class="mark" transform="translate({ink.pair(at)})" role="img" aria-label="Mark {i + 1}">
+  for i, mark in world.waiting_marks {
+    <g
+      class="mark"
+      class.held={hand.is_holding(:mark(mark.id))}
+      transform="translate({ink.pair(mark.at)})"
+      role="img"
+      aria-label="Mark {i + 1}"
+    >
       <circle class="clearing" r={marks.clearing}/>
       <circle class="token" r="17"/>
       <text>{i + 1}</text>
@@ -25,10 +32,10 @@ table reason(refusal: Refusal) -> Str {
 
 fn advice() -> Text {
   if world.is_all_laid { return "Every tile has been laid." }
-  match world.marked_places.size {
+  match world.waiting_marks.size {
     0 => "Press bare floor to mark where a rosette will grow."
-    1 => "1 mark is waiting. Press it to remove it."
-    else => "{world.marked_places.size} marks are waiting. Press one to remove it."
+    1 => "1 mark is waiting. Drag it, or press it to remove it."
+    else => "{world.waiting_marks.size} marks are waiting. Drag one, or press it to remove it."
   }
 }
 

@@ -10,7 +10,7 @@ import ./stage { is_clear, post_places }
 
 with test_tabs
 
-fn open_paused() -> BrowserTab {
+pub fn open_paused() -> BrowserTab {
   tab = open_page()
   tab.click("Pause")
   tab
@@ -27,7 +27,7 @@ pub fn marks_shown(tab: BrowserTab) -> List<Text> {
 
 fn said(tab: BrowserTab) -> Text { tab.texts(css(".planning p"))[0] }
 
-fn are_round(dots: [Point], x: F64, y: F64) -> Bool {
+pub fn are_round(dots: [Point], x: F64, y: F64) -> Bool {
   dots.size > 100 and dots.all(dot => distance(dot, point(x, y)) < 150.0)
 }
 
@@ -42,7 +42,7 @@ test "marks are set, refused, removed and numbered again" {
 
   press_at(tab, 107.0, 833.0)
   expect marks_shown(tab) == ["1 at 107, 833"]
-  expect said(tab) == "1 mark is waiting. Press it to remove it."
+  expect said(tab) == "1 mark is waiting. Drag it, or press it to remove it."
   press_at(tab, 107.0, 833.0)
   expect marks_shown(tab) == []
   press_at(tab, 865.0, 713.0)
@@ -60,7 +60,7 @@ test "marks are set, refused, removed and numbered again" {
   press_at(tab, 120.0, 620.0)
   expect marks_shown(tab)
     == ["1 at 120, 480", "2 at 120, 760", "3 at 260, 620", "4 at 260, 760", "5 at 1060, 480"]
-  expect said(tab) == "5 marks are waiting. Press one to remove it."
+  expect said(tab) == "5 marks are waiting. Drag one, or press it to remove it."
 }
 
 test "removing a mark takes over from another tab, and is kept" {

@@ -38,7 +38,7 @@ pub view Stage() {
       on.pointerdown={hand.press(event)}
       on.pointermove={hand.move(event)}
       on.pointerup={hand.release(event)}
-      on.pointercancel={hand.release(event)}
+      on.pointercancel={hand.cancel(event)}
       on.pointerleave={hand.leave()}
     >
       <cargo.Loosened/>

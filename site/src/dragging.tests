@@ -1,0 +1,203 @@
+// Moving a mark on the page.
+import test_tabs { BrowserTab, becomes_true, css, open_blank_tab, wait }
+import ./keeper { displaced, kept, notices }
+import ./reading { dots_of, drag, figures, open_page, press_at, ring_read, set_greedy }
+import ./views/planning { are_round, marks_shown, open_paused }
+import ./views/stage { post_places }
+
+with test_tabs
+
+fn water() -> Text { css("#water") }
+
+// A first visit, paused, with marks at these places.
+fn open_marked(places: [(F64, F64)]) -> BrowserTab {
+  tab = open_paused()
+  for (x, y) in places { press_at(tab, x, y) }
+
+  tab
+}
+
+fn go_down(tab: BrowserTab, x: F64, y: F64) {
+  tab.point_at(water(), x, y)
+  tab.pointer_down()
+}
+
+test "a dragged mark keeps its number, moves no other, and is kept, running or paused" {
+  set_time_limit(120s)
+  tab = open_marked([(250.0, 740.0), (1000.0, 520.0)])
+  tab.click(each("Pause", "Run"))
+  drag(tab, (250.0, 740.0), (200.0, 600.0))
+  for _ in 0..2 {
+    expect marks_shown(tab) == ["1 at 200, 600", "2 at 1000, 520"]
+    tab.reload()
+  }
+
+  drag(tab, (1000.0, 520.0), (1200.0, 200.0))
+  expect marks_shown(tab) == ["1 at 200, 600", "2 at 1094, 460"]
+}
+
+test "a mark doesn't jump when it's taken hold of, and stays where it's let go" {
+  set_time_limit(120s)
+  tab = open_marked([(250.0, 740.0)])
+  go_down(tab, 260.0, 745.0)
+  expect marks_shown(tab) == ["1 at 250, 740"]
+  tab.point_at(water(), 160.0, 645.0)
+  tab.pointer_up()
+  tab.point_at(water(), 300.0, 800.0)
+  expect marks_shown(tab) == ["1 at 150, 640"]
+}
+
+test "a press removes a mark when it's let go, and a drag doesn't even if it comes back" {
+  set_time_limit(120s)
+  tab = open_marked([(250.0, 740.0)])
+  go_down(tab, 250.0, 740.0)
+  expect marks_shown(tab) == ["1 at 250, 740"]
+  tab.point_at(water(), 253.7, 740.0)  // This is 3 pixels.
+  tab.pointer_up()
+  expect marks_shown(tab) == []
+
+  press_at(tab, 250.0, 740.0)
+  go_down(tab, 250.0, 740.0)
+  for x in [290.0, 250.0] { tab.point_at(water(), x, 740.0) }
+
+  tab.pointer_up()
+  expect marks_shown(tab) == ["1 at 250, 740"]
+}
+
+test "a press may stray 6 pixels and no more, at any size of seabed" {
+  set_time_limit(120s)
+  tab = open_paused()
+  tab.resize(each(1280, 390), 800)
+  pixel = 1200.0 / tab.bounding_box(water()).width
+  for (across, down, left) in [(5.9, 0.0, 0), (4.0, 4.0, 0), (5.0, 5.0, 1)] {
+    press_at(tab, 250.0, 740.0)
+    go_down(tab, 250.0, 740.0)
+    tab.point_at(water(), 250.0 + across * pixel, 740.0 + down * pixel)
+    tab.pointer_up()
+    expect marks_shown(tab).size == left
+  }
+}
+
+test "a mark is taken from 25 units off by a mouse and 50 by a finger, but a post comes first" {
+  set_time_limit(120s)
+  tab = open_marked([(250.0, 740.0)])
+  drag(tab, (277.0, 740.0), (277.0, 700.0))
+  tab.finger_down(water(), 302.0, 740.0)
+  tab.finger_move(water(), 302.0, 700.0)
+  tab.finger_up()
+  expect marks_shown(tab) == ["1 at 250, 740"]
+
+  drag(tab, (274.0, 740.0), (274.0, 700.0))
+  tab.finger_down(water(), 299.0, 700.0)
+  tab.finger_move(water(), 299.0, 660.0)
+  tab.finger_up()
+  expect marks_shown(tab) == ["1 at 250, 660"]
+
+  posts = post_places(tab)
+  drag(tab, (250.0, 660.0), (520.0, 665.0))
+  drag(tab, (520.0, 665.0), (400.0, 800.0))
+  expect marks_shown(tab) == ["1 at 520, 665"] and post_places(tab) != posts
+}
+
+test "the pale dots follow a mark while it's held, and both come back" {
+  set_time_limit(120s)
+  tab = open_marked([(250.0, 740.0)])
+  tab.click("Move on")
+  go_down(tab, 250.0, 740.0)
+  tab.point_at(water(), 300.0, 650.0)
+  pale = dots_of(tab, ".forecast")
+  expect are_round(pale, 300.0, 650.0)
+  tab.pointer_up()
+  tab.reload()
+  expect marks_shown(tab) == ["1 at 300, 650"] and dots_of(tab, ".forecast") == pale
+}
+
+test "the pale dots that broke off at a mark are whole again once it's dragged away" {
+  set_time_limit(120s)
+  tab = open_paused()
+  whole = dots_of(tab, ".forecast")
+  press_at(tab, 915.0, 713.0)
+  expect dots_of(tab, ".forecast").size < whole.size
+  drag(tab, (915.0, 713.0), (1050.0, 713.0))
+  expect marks_shown(tab) == ["1 at 1050, 713"] and dots_of(tab, ".forecast") == whole
+}
+
+test "on a phone, a finger drags a mark without scrolling, a tap removes it, and a cancel doesn't" {
+  set_time_limit(120s)
+  tab = open_blank_tab()
+  tab.add_touch_screen()
+  tab.resize(390, 600)
+  tab.set_frame_rate(4)
+  tab.set_reduced_motion(true)
+  tab.visit("/")
+  panel = tab.bounding_box(css(".panel"))
+  tab.finger_down(water(), 250.0, 740.0)
+  tab.finger_up()
+  tab.finger_down(water(), 250.0, 740.0)
+  tab.finger_move(water(), 200.0, 600.0)
+  tab.finger_up()
+  expect marks_shown(tab) == ["1 at 200, 600"] and tab.bounding_box(css(".panel")) == panel
+
+  tab.finger_down(water(), 200.0, 600.0)
+  expect tab.count(css(".mark.held")) == 1
+  tab.cancel_touch()
+  expect marks_shown(tab) == ["1 at 200, 600"] and tab.count(css(".mark.held")) == 0
+  tab.finger_down(water(), 200.0, 600.0)
+  tab.finger_up()
+  expect marks_shown(tab) == []
+}
+
+test "dragging a mark takes over from another tab, and just holding it doesn't" {
+  set_time_limit(120s)
+  first = open_marked([(250.0, 740.0)])
+  second = open_page()
+  go_down(first, 250.0, 740.0)
+  expect notices(first) == [displaced] and notices(second) == []
+  first.point_at(water(), 200.0, 600.0)
+  first.pointer_up()
+  expect notices(first) == [] and notices(second) == [displaced]
+  expect marks_shown(open_page()) == ["1 at 200, 600"]
+}
+
+test "fingers keep to their own marks when another removes an earlier one" {
+  set_time_limit(120s)
+  tab = open_marked([(250.0, 740.0), (1000.0, 520.0), (1000.0, 780.0)])
+  tab.finger_down(water(), 1000.0, 520.0, finger: 1)
+  tab.finger_down(water(), 1000.0, 780.0, finger: 2)
+
+  // A mark that's already held takes no notice of another finger.
+  for (x, y) in [(250.0, 740.0), (1020.0, 520.0)] {
+    tab.finger_down(water(), x, y, finger: 3)
+    tab.finger_up(finger: 3)
+  }
+
+  tab.finger_move(water(), 900.0, 500.0, finger: 1)
+  tab.finger_move(water(), 1050.0, 700.0, finger: 2)
+  for finger in 1..=2 { tab.finger_up(finger: finger) }
+
+  expect marks_shown(tab) == ["1 at 900, 500", "2 at 1050, 700"]
+}
+
+type Sequel = first_dragged | first_let_go | second_dragged | second_let_go
+
+test "when mark 1 is used up, a pointer that holds it or the next moves or removes no other" {
+  set_time_limit(300s)
+  sequel = each(Sequel.all)
+  tab = open_marked([(250.0, 740.0), (1000.0, 520.0), (1000.0, 780.0)])
+  tab.click("Move on")
+  set_greedy(tab)
+  is_first = sequel is :first_dragged | :first_let_go
+  if is_first { go_down(tab, 250.0, 740.0) } else { go_down(tab, 1000.0, 520.0) }
+  expect tab.count(css(".mark")) == 3
+  expect becomes_true(30s, () => tab.count(css(".mark")) == 2)
+  expect tab.count(css(".forecast.bright")) == Int(not is_first)
+  if sequel is :first_dragged | :second_dragged { tab.point_at(water(), 150.0, 500.0) }
+  tab.pointer_up()
+
+  expect ring_read(tab) == []
+    and marks_shown(tab) == match sequel {
+      :first_dragged | :first_let_go => ["1 at 1000, 520", "2 at 1000, 780"]
+      :second_dragged => ["1 at 150, 500", "2 at 1000, 780"]
+      :second_let_go => ["1 at 1000, 780"]
+    }
+}
