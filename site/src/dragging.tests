@@ -1,7 +1,7 @@
 // Moving a mark on the page.
 import test_tabs { BrowserTab, becomes_true, css, open_blank_tab, wait }
 import ./keeper { displaced, kept, notices }
-import ./reading { dots_of, drag, figures, open_page, press_at, ring_read, set_greedy }
+import ./reading { dots_of, drag, figures, handle, open_page, press_at, ring_read, set_greedy }
 import ./views/planning { are_round, marks_shown, open_paused }
 import ./views/stage { post_places }
 
@@ -200,4 +200,58 @@ test "when mark 1 is used up, a pointer that holds it or the next moves or remov
       :second_dragged => ["1 at 150, 500", "2 at 1000, 780"]
       :second_let_go => ["1 at 1000, 780"]
     }
+}
+
+fn mark_handle(number: Int) -> Text { "Mark {number}. The arrow keys move it, finely with Shift." }
+
+test "Tab reaches the marks in order, between the lure and the cursor, and the arrows move one" {
+  set_time_limit(120s)
+  tab = open_marked([(250.0, 740.0), (1000.0, 520.0)])
+  tab.focus(handle(1))
+  (lure, cursor) = (css(".lure-handle"), css(".floor-cursor"))
+  for stop in [handle(2), handle(3), lure, mark_handle(1), mark_handle(2), cursor] {
+    tab.press("tab")
+    expect tab.is_focused(stop)
+  }
+
+  for key in ["shift+tab", "left", "left", "shift+down"] { tab.press(key) }
+
+  expect tab.is_focused(mark_handle(2))
+  for _ in 0..2 {
+    expect marks_shown(tab) == ["1 at 250, 740", "2 at 970, 521"]
+    tab.reload()
+  }
+}
+
+test "the focus stays with its mark when an earlier one is used up, and passes to no other" {
+  set_time_limit(240s)
+  number = each(1, 2)
+  tab = open_marked([(250.0, 740.0), (1000.0, 520.0), (1000.0, 780.0)])
+  tab.click("Move on")
+  set_greedy(tab)
+  tab.focus(mark_handle(number))
+  expect tab.count(css(".mark")) == 3
+  expect becomes_true(30s, () => tab.count(css(".mark")) == 2)
+  tab.press("left")
+  expect marks_shown(tab) == ["1 at {if number == 2 { 985 } else { 1000 }}, 520", "2 at 1000, 780"]
+}
+
+test "a mark that's held or has the focus as the last tile lands can't be moved or removed" {
+  set_time_limit(180s)
+  tab = open_page()
+  set_greedy(tab)
+  expect becomes_true(60s, () => figures(tab)[2] == 1818)
+
+  // This is about the only bare floor that's left.
+  press_at(tab, 924.0, 830.0)
+  go_down(tab, 924.0, 830.0)
+  tab.focus(mark_handle(1))
+  plans = kept(tab).scene.plans
+  expect tab.count(css(".mark.held")) == 1
+  expect becomes_true(5s, () => tab.count(css(".fading .mark")) == 1)
+  expect tab.count(css(".mark-handle[tabindex]")) == 0
+  tab.press("shift+down")
+  tab.point_at(water(), 924.0, 833.0)
+  tab.pointer_up()
+  expect marks_shown(tab) == ["1 at 924, 830"] and kept(tab).scene.plans == plans
 }

@@ -17,9 +17,9 @@
 .post circle { fill: transparent; stroke: var(--gold); stroke-width: 2; stroke-opacity: 0 }
 .post:is(:hover, :focus-visible, .held) circle { stroke-opacity: 0.9 }
 
-.lure-handle, .floor-cursor { opacity: 0; outline: none; pointer-events: none }
-.lure-handle:focus, .floor-cursor:focus { opacity: 1 }
-.floor-cursor circle, .floor-cursor path { fill: none; stroke: #fffbe8; stroke-width: 3 }
+.lure-handle, .mark-handle, .floor-cursor { opacity: 0; outline: none; pointer-events: none }
+.lure-handle:focus, .mark-handle:focus, .floor-cursor:focus { opacity: 1 }
+.mark-handle circle, .floor-cursor circle, .floor-cursor path { fill: none; stroke: #fffbe8; stroke-width: 3 }
 .lure-handle circle { fill: #0006; stroke: #fffbe8; stroke-width: 3 }
 
 .post text,

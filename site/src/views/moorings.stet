@@ -1,4 +1,4 @@
-// The posts, the lure, and the dots on the floor that show what the tail will lay.
+// The posts, the keyboard's handles, and the dots on the floor that show what the tail will lay.
 import ../hand
 import ../rules/ground
 import ../rules/posts { Post, Swing }
@@ -73,6 +73,10 @@ fn nudged(from: Point, event: KeyEvent, step: F64 = key_step) -> Point? {
   from + way * step
 }
 
+fn finely_nudged(from: Point, event: KeyEvent) -> Point? {
+  nudged(from, event, step: if event.shift { 1.0 } else { key_step })
+}
+
 fn nudge_post(post: Post, event: KeyEvent) {
   if nudged(world.tuning.posts.places[post], event) is some(to) { world.move_post(post, to) }
 }
@@ -112,13 +116,35 @@ pub view LureHandle() {
   </g>
 }
 
+// These do for the keyboard what dragging a mark does. They're apart from the marks' drawing, which
+// has to be under the posts' handles but comes after them in the order of Tab.
+pub view MarkHandles() {
+  for i, mark in world.waiting_marks {
+    <g
+      class="mark-handle"
+      transform="translate({ink.pair(mark.at)})"
+      tabindex={@tab_stop}
+      role="application"
+      aria-label="Mark {i + 1}. The arrow keys move it, finely with Shift."
+      on.keydown={nudge_mark(mark.id, event)}
+    >
+      <circle r="34"/>
+    </g>
+  }
+}
+
+fn nudge_mark(id: Int, event: KeyEvent) {
+  mark = world.waiting_marks.first_where(it => it.id == id) else return
+  if finely_nudged(mark.at, event) is some(to) { world.move_mark(id, to) }
+}
+
 // This does for the keyboard what a press on the floor does. It stays once the floor is finished,
 // since rings can still be read.
 pub view FloorCursor() {
   var at = point(600.0, 650.0)
 
   fn take_key(event: KeyEvent) {
-    if nudged(@at, event, step: if event.shift { 1.0 } else { key_step }) is some(to) {
+    if finely_nudged(@at, event) is some(to) {
       @at = ground.floor.nearest(to)
     } else if event.key is "Enter" | " " {
       event.prevent_default()

@@ -51,6 +51,7 @@ pub view Stage() {
         <planning.Marks/>
         <moorings.Handles/>
         <moorings.LureHandle/>
+        <moorings.MarkHandles/>
       </UntilAllLaid>
       <moorings.FloorCursor/>
     </Layer>
