@@ -4,7 +4,7 @@
 import ../shapes/plane { Point, distance }
 import ../shapes/scatter { Scatter }
 import ./ground
-import ./marks { Marks, Refusal, is_clear_of }
+import ./marks { Marks, Refusal, is_clear_of, keeps_others }
 import ./rosette { Pattern, Rosette, Wreath }
 import ./tile { Spot, Stone }
 
@@ -272,6 +272,24 @@ pub fn Floor.set_mark(edit self, at: Point) -> Refusal? {
 }
 
 pub fn Floor.move_mark(edit self, index: Int, to: Point) {
+  require 0 <= index < @marks.places.size
+  claim keeps_others(old @marks.places, @marks.places, index)
+
+  // It goes just where it's sent if there's room, and otherwise no further from there than it was.
+  spec is_bare = every ring in old @rings {
+    every spot in ring.spots { distance(spot.at, to) >= 60.0 }
+  }
+
+  spec was = (old @marks.places)[index]
+  claim if is_bare and (old @marks).has_room_to_move(index, to) { @marks.places[index] == to }
+  claim identical(@marks.places[index], was)
+    or distance(@marks.places[index], to) <= distance(was, to)
+
+  // The floor is laid again from its plans, so the latest has to have the marks as they're left.
+  claim @plans.last() is some(plan)
+    and plan.rings == @rings.size
+    and identical(plan.marks, @marks.places)
+
   @marks.move(index, to, @rings.flat_map(ring => ring.spots.map(spot => spot.at)))
   @record_plan()
 }

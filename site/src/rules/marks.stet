@@ -44,23 +44,46 @@ pub fn Marks.set(edit self, at: Point) -> Refusal? {
   none
 }
 
-// Moves a mark to `to`, or else slides it round the spots and marks that are in its way. It stays
-// where it is if that would wedge it, or bring it no nearer.
-pub fn Marks.move(edit self, index: Int, to: Point, spots: [Point]) {
-  var at = marking_ground.nearest(to)
-  for _ in 0..most_slides {
-    if @fits(index, at, spots) {
-      if distance(at, to) <= distance(@places[index], to) { @places[index] = at }
-      return
-    }
-
-    at = marking_ground.nearest(@slid(index, at, spots))
+pub spec fn Marks.has_room_to_move(self, index: Int, to: Point) -> Bool {
+  106.0 <= to.x <= 1094.0 and 460.0 <= to.y <= 834.0 and every i, other in @places {
+    (if i < index { distance(other, to) >= 120.0 })
+      and (if i > index { distance(to, other) >= 120.0 })
   }
 }
 
+// Whether every mark but one is just where it was, with the same number.
+pub spec fn keeps_others(before: [Point], after: [Point], index: Int) -> Bool {
+  after.size == before.size and every i, at in before { i == index or identical(after[i], at) }
+}
+
+// Moves a mark to `to`, or else slides it round the spots and marks that are in its way. It stays
+// where it is if that would wedge it, or bring it no nearer.
+pub fn Marks.move(edit self, index: Int, to: Point, spots: [Point]) {
+  at = @room_near(index, to, spots) else return
+  if distance(at, to) <= distance(@places[index], to) { @places[index] = at }
+}
+
+fn Marks.room_near(self, index: Int, to: Point, spots: [Point]) -> Point? {
+  claim if result is some(at) { @fits(index, at, spots) }
+  claim if @fits(index, to, spots) { identical(result, some(to)) }
+
+  if @fits(index, to, spots) { return to }
+  var at = marking_ground.nearest(to)
+  for _ in 0..most_slides {
+    if @fits(index, at, spots) { return at }
+    at = marking_ground.nearest(@slid(index, at, spots))
+  }
+
+  none
+}
+
 fn Marks.fits(self, index: Int, at: Point, spots: [Point]) -> Bool {
+  claim result == (@has_room_to_move(index, at) and spots.all(spot => is_clear_of(at, spot)))
+
   for i, other in @places {
-    if i != index and distance(other, at) < least_gap { return false }
+    // The prover doesn't know that a distance is the same both ways, so it's from the earlier mark.
+    gap = if i < index { distance(other, at) } else { distance(at, other) }
+    if i != index and not (gap >= least_gap) { return false }
   }
 
   marking_ground.holds(at) and spots.all(spot => is_clear_of(at, spot))

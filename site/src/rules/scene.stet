@@ -5,7 +5,7 @@ import ../shapes/plane { Point, distance, is_angle }
 import ./body { Body }
 import ./engine { Engine, kept_pace, runs_add_up }
 import ./floor { Floor, Plan, Ring, Spell, keeps_rings }
-import ./marks { Refusal }
+import ./marks { Refusal, keeps_others }
 import ./picture { Picture }
 import ./pose { Sway, pose, turned }
 import ./route { Route }
@@ -199,7 +199,11 @@ pub fn Scene.set_mark(edit self, at: Point) -> Refusal? {
   if @landed() == @engine.ledger.total { :finished } else { @floor.set_mark(at) }
 }
 
-pub fn Scene.move_mark(edit self, index: Int, to: Point) { @floor.move_mark(index, to) }
+pub fn Scene.move_mark(edit self, index: Int, to: Point) {
+  claim keeps_others(old @floor.marks.places, @floor.marks.places, index)
+
+  @floor.move_mark(index, to)
+}
 
 pub fn Scene.remove_mark(edit self, index: Int) { @floor.remove_mark(index) }
 
