@@ -5,6 +5,7 @@ import ./reading {
   drawn, drawn_body, figures, finish_whale, open_page, paths_in, press_at, set_greedy, tiles_in,
 }
 import ./rules/work { finished_work }
+import ./views/planning { marks_shown }
 import ./views/stage { is_clear, post_places }
 
 with test_tabs
@@ -326,6 +327,37 @@ test "no adjustment of a finished floor brings in the work that another tab has 
     wait(1s)
     expect figures(first) == [0, 0, 1818] and paths_in(first, ".settled") == floor
   }
+}
+
+// Gives a tab with a finished floor, once another has kept a newer one and been closed.
+fn finished_and_displaced() -> BrowserTab {
+  first = open_page()
+  finish_whale(first)
+  second = open_page()
+  for button in ["Pause", "Start over", "Mend it"] { second.click(button) }
+
+  press_at(second, 250.0, 740.0)
+  second.close()
+  first
+}
+
+test "a press on the face of a finished floor leaves another tab's newer floor kept" {
+  set_time_limit(120s)
+  first = finished_and_displaced()
+  press_at(first, 600.0, 200.0)
+  wait(2s)
+  expect notices(first) == [displaced]
+  later = open_page()
+  expect figures(later) == [1818, 0, 0] and marks_shown(later) == ["1 at 250, 740"]
+}
+
+test "a dial still takes over on a finished floor" {
+  set_time_limit(120s)
+  first = finished_and_displaced()
+  first.type("Slime", "9")
+  expect notices(first) == []
+  later = open_page()
+  expect figures(later) == [0, 0, 1818] and later.value("Slime") == "9"
 }
 
 // The page kept this before it had marks, or recorded the posts. Its third post had been dragged to
