@@ -1,9 +1,14 @@
 import json
+import random
 import test_tabs { BrowserTab, becomes_true, css, open_blank_tab, role, wait }
 import ./app { Adjustment, adjust, counts }
+import ./mosaics/whale
 import ./reading {
   drawn, drawn_body, figures, finish_whale, open_page, paths_in, press_at, set_greedy, tiles_in,
 }
+import ./rules/knot { Tie }
+import ./rules/scene { Scene }
+import ./rules/tuning { Tuning }
 import ./rules/work { finished_work }
 import ./views/planning { marks_shown }
 import ./views/stage { is_clear, post_places }
@@ -358,6 +363,68 @@ test "a dial still takes over on a finished floor" {
   expect notices(first) == []
   later = open_page()
   expect figures(later) == [0, 0, 1818] and later.value("Slime") == "9"
+}
+
+type Progress = untouched | growing | between_rosettes | all_pried | all_flicked | all_laid
+
+fn has_reached(scene: Scene, progress: Progress) -> Bool {
+  match progress {
+    :untouched => true
+    :growing => scene.floor.rings.size >= 2
+    :between_rosettes => scene.floor.rings.size >= 8
+    :all_pried => scene.engine.ledger.picture.is_empty()
+    :all_flicked => scene.throws.size == 1818
+    :all_laid => scene.landed() == 1818
+  }
+}
+
+fn paused_work(progress: Progress) -> Text {
+  tuning = Tuning { tie: Tie { kind: :simple, girth: :vast }, knots: 5, slime: 10 }
+  var scene = Scene(whale.lay([]), tuning)
+  while not has_reached(scene, progress) { scene.advance(100, tuning) }
+
+  Work { scene: scene.memo(), tuning, pace: :still, has_been_tuned: true }.write()
+}
+
+// All that a paused page shows of what a visitor has asked for.
+fn choices_shown(tab: BrowserTab) -> List<Text?> {
+  shapes = [(".lure", "cx"), (".lure", "cy"), (".forecast", "d")]
+    .filter(((shape, _)) => tab.count(css(shape)) == 1)
+    .map(((shape, name)) => tab.attribute(css(shape), name))
+
+  shapes + tab.texts(css(".dials small, .mark")).map(text => some(text))
+}
+
+// The second press of a pair is the likelier to change nothing.
+fn expect_only_seen_presses_take_over(tab: BrowserTab, press: fn()) {
+  for _ in 0..2 {
+    for key in [turn_key, work_key] { tab.store(:local, key, "another tab's", is_heard: false) }
+
+    before = choices_shown(tab)
+    press()
+    has_taken_over = kept_text(tab) != "another tab's"
+    expect not has_taken_over or choices_shown(tab) != before
+  }
+}
+
+// Use these and Start over are left out, since they always take over.
+test "at any stage of the work, a press that shows nothing never replaces another tab's" {
+  set_time_limit(180s)
+  progress = each(Progress.all)
+  var rng = random.new(Int(progress))
+  tab = open_on(paused_work(progress), "tab")
+  for button in ["Pause", "Simple", "Move on"] {
+    if tab.is_disabled(button) { continue }
+    expect_only_seen_presses_take_over(tab, () => tab.click(button))
+  }
+
+  // These are the first post, and a place in each twelfth of the seabed.
+  places = [(370, 455)]
+    + List.filled_by(12, i => (i % 4 * 300 + rng.below(300), i / 4 * 310 + rng.below(310)))
+
+  for (x, y) in places {
+    expect_only_seen_presses_take_over(tab, () => press_at(tab, F64(x), F64(y)))
+  }
 }
 
 // The page kept this before it had marks, or recorded the posts. Its third post had been dragged to
