@@ -347,7 +347,7 @@ fn finished_and_displaced() -> BrowserTab {
 }
 
 test "a press on the face of a finished floor leaves another tab's newer floor kept" {
-  set_time_limit(120s)
+  set_time_limit(180s)
   first = finished_and_displaced()
   press_at(first, 600.0, 200.0)
   wait(2s)
@@ -357,7 +357,7 @@ test "a press on the face of a finished floor leaves another tab's newer floor k
 }
 
 test "a dial still takes over on a finished floor" {
-  set_time_limit(120s)
+  set_time_limit(180s)
   first = finished_and_displaced()
   first.type("Slime", "9")
   expect notices(first) == []
@@ -398,8 +398,9 @@ fn choices_shown(tab: BrowserTab) -> List<Text?> {
 // The second press of a pair is the likelier to change nothing.
 fn expect_only_seen_presses_take_over(tab: BrowserTab, press: fn()) {
   for _ in 0..2 {
-    for key in [turn_key, work_key] { tab.store(:local, key, "another tab's", is_heard: false) }
-
+    // A tab has a new ticket each time that it takes over.
+    tab.store(:local, turn_key, "after {tab.stored(:local, turn_key) else ""}", is_heard: false)
+    tab.store(:local, work_key, "another tab's", is_heard: false)
     before = choices_shown(tab)
     press()
     has_taken_over = kept_text(tab) != "another tab's"

@@ -192,7 +192,11 @@ pub fn retune(tuning: Tuning) { @tuning = tuning }
 
 pub fn move_post(post: Post, to: Point) { @tuning.posts.move(post, to) }
 
-pub fn lure_to(place: Point) { @tuning.lure = place }
+// The lure isn't drawn once the last tile has been flicked, and a change that can't be seen mustn't
+// take over from another tab.
+pub fn lure_to(place: Point) {
+  if not @is_finished { @tuning.lure = place }
+}
 
 pub fn set_mark(at: Point) {
   @refusal = @scene.set_mark(at)
@@ -223,9 +227,15 @@ pub fn remove_mark(id: Int) {
   note_adjustment()
 }
 
+// This only shows in the pale dots, so it's no adjustment unless they're drawn and it changes them.
 pub fn move_on() {
+  before = @scene.floor.forecast(@pattern)
   @scene.move_on()
-  note_adjustment()
+  if not @is_finished and @scene.floor.forecast(@pattern) != before {
+    note_adjustment()
+  } else {
+    keep()
+  }
 }
 
 pub fn pick(ring: Ring?) {
