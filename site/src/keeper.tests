@@ -15,8 +15,8 @@ import ./views/stage { is_clear, post_places }
 
 with test_tabs
 
-const unreadable = "Your earlier work couldn't be read, so this is a fresh start."
-const refused = "This work isn't being kept, since the browser's storage is full or turned off."
+pub const unreadable = "Your earlier work couldn't be read, so this is a fresh start."
+pub const refused = "This work isn't being kept, since the browser's storage is full or turned off."
 pub const displaced = "This work isn't being kept, since another tab has taken over. Move a dial or a post to keep it instead."
 
 pub fn notices(tab: BrowserTab) -> List<Text> { tab.texts(css(".notices p")) }

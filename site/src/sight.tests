@@ -1,0 +1,57 @@
+// What the panel has for the visitor comes into view, wherever it has been scrolled to.
+import test_tabs { BrowserTab, css, wait }
+import ./keeper { displaced, notices, refused }
+import ./reading { open_page }
+
+with test_tabs
+
+fn open_phone() -> BrowserTab {
+  tab = open_page()
+  tab.resize(390, 664)
+  tab
+}
+
+// The seabed and the buttons may stay put while the rest of the panel scrolls behind them.
+fn is_in_sight(tab: BrowserTab, target: Str, height: Int = 664) -> Bool {
+  box = tab.bounding_box(target)
+  0.0 <= box.y
+    and box.y + box.height <= F64(height) + 0.5
+    and not tab.bounding_boxes(css(".tank, .buttons")).any(cover => box.overlaps(cover))
+}
+
+fn scroll(tab: BrowserTab, pixels: F64) { tab.scroll_by(css(".panel"), 0.0, pixels) }
+
+fn scroll_down(tab: BrowserTab) {
+  scroll(tab, 2000.0)
+  expect not is_in_sight(tab, css(".planning p"))
+}
+
+test "on a phone, word of another tab comes into view once, and leaves the focus alone" {
+  set_time_limit(120s)
+  tab = open_phone()
+  tab.focus("Run")
+  scroll_down(tab)
+  tab.hide()
+  _ = open_page()
+  tab.show()
+  expect notices(tab) == [displaced] and is_in_sight(tab, css(".notices p"))
+  expect tab.is_focused("Run")
+
+  scroll_down(tab)
+  before = tab.bounding_box("Run")
+  wait(10s)
+  expect tab.bounding_box("Run") == before and not is_in_sight(tab, css(".notices p"))
+}
+
+test "on a phone, word that storage is full comes into view, and goes when there's room" {
+  set_time_limit(120s)
+  tab = open_phone()
+  tab.click(each("Run", "Pause"))
+  scroll_down(tab)
+  tab.set_storage_full(true)
+  wait(1.5s)
+  expect notices(tab) == [refused] and is_in_sight(tab, css(".notices p"))
+  tab.set_storage_full(false)
+  wait(1.5s)
+  expect notices(tab) == []
+}
