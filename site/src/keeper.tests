@@ -36,6 +36,13 @@ pub fn open_on(text: Str, browser: Str) -> BrowserTab {
   tab
 }
 
+// Does what another tab does as it takes over, with a new ticket each time. This tab hears nothing,
+// and what's kept isn't work that could be read.
+pub fn displace(tab: BrowserTab) {
+  tab.store(:local, turn_key, "after {tab.stored(:local, turn_key) else ""}", is_heard: false)
+  tab.store(:local, work_key, "another tab's", is_heard: false)
+}
+
 fn drifting(tab: BrowserTab) -> Int { tab.count(css(".drifting path")) }
 
 fn is_pace(tab: BrowserTab, pace: Str) -> Bool { tab.attribute(pace, "aria-pressed") == "true" }
@@ -398,9 +405,7 @@ fn choices_shown(tab: BrowserTab) -> List<Text?> {
 // The second press of a pair is the likelier to change nothing.
 fn expect_only_seen_presses_take_over(tab: BrowserTab, press: fn()) {
   for _ in 0..2 {
-    // A tab has a new ticket each time that it takes over.
-    tab.store(:local, turn_key, "after {tab.stored(:local, turn_key) else ""}", is_heard: false)
-    tab.store(:local, work_key, "another tab's", is_heard: false)
+    displace(tab)
     before = choices_shown(tab)
     press()
     has_taken_over = kept_text(tab) != "another tab's"

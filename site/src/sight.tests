@@ -1,7 +1,7 @@
 // What the panel has for the visitor comes into view, wherever it has been scrolled to.
 import test_tabs { BrowserTab, css, wait }
-import ./keeper { displaced, notices, refused }
-import ./reading { open_page }
+import ./keeper { Standing, displace, displaced, notices, refused, unreadable }
+import ./reading { handle, open_page }
 
 with test_tabs
 
@@ -54,4 +54,49 @@ test "on a phone, word that storage is full comes into view, and goes when there
   tab.set_storage_full(false)
   wait(1.5s)
   expect notices(tab) == []
+}
+
+// In the first two the whole page scrolls, and in the others just the panel does.
+const windows = [(390, 664), (512, 400), (800, 390), (1280, 600)]
+
+// The post stays in view, so taking over with it scrolls nothing.
+fn bring_about(tab: BrowserTab, standing: Standing) {
+  tab.set_storage_full(false)
+  if standing == :displaced {
+    displace(tab)
+  } else {
+    tab.set_storage_full(standing == :refused)
+    tab.press("left")
+  }
+
+  wait(1.5s)
+}
+
+test "each notice comes into view as it appears, and only then, in any shape of window" {
+  set_time_limit(180s)
+  (width, height) = each(windows)
+  tab = open_page()
+  tab.resize(width, height)
+  tab.click("Pause")
+  scroll(tab, 2000.0)
+  displace(tab)
+  tab.reload()
+  expect notices(tab) == [unreadable] and is_in_sight(tab, css(".notices p"), height: height)
+
+  // This goes from each standing to each of the others.
+  tab.focus(handle(1))
+  for i, standing in [Standing.refused, :displaced, :kept, :displaced, :refused, :kept] {
+    scroll(tab, if i % 3 == 0 { -2000.0 } else { 2000.0 })
+    bring_about(tab, standing)
+    expect tab.is_focused(handle(1))
+    if standing != :kept {
+      notice = if standing == :refused { refused } else { displaced }
+      expect is_in_sight(tab, css(".notices p", text: notice), height: height)
+    }
+
+    scroll(tab, 2000.0)
+    before = tab.bounding_box(css(".dials"))
+    wait(3s)
+    expect tab.bounding_box(css(".dials")) == before
+  }
 }
