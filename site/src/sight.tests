@@ -11,10 +11,11 @@ fn open_phone() -> BrowserTab {
   tab
 }
 
-// The seabed and the buttons may stay put while the rest of the panel scrolls behind them.
+// The seabed and the buttons may stay put while the rest of the panel scrolls behind them. A
+// browser scrolls by whole pixels, so an edge can be out by half of one.
 fn is_in_sight(tab: BrowserTab, target: Str, height: Int = 664) -> Bool {
   box = tab.bounding_box(target)
-  0.0 <= box.y
+  -0.5 <= box.y
     and box.y + box.height <= F64(height) + 0.5
     and not tab.bounding_boxes(css(".tank, .buttons")).any(cover => box.overlaps(cover))
 }
@@ -34,6 +35,7 @@ test "on a phone, word of another tab comes into view once, and leaves the focus
   tab.hide()
   _ = open_page()
   tab.show()
+  wait(250ms)
   expect notices(tab) == [displaced] and is_in_sight(tab, css(".notices p"))
   expect tab.is_focused("Run")
 
@@ -81,6 +83,7 @@ test "each notice comes into view as it appears, and only then, in any shape of 
   scroll(tab, 2000.0)
   displace(tab)
   tab.reload()
+  wait(250ms)
   expect notices(tab) == [unreadable] and is_in_sight(tab, css(".notices p"), height: height)
 
   // This goes from each standing to each of the others.
