@@ -4,7 +4,8 @@ import test_tabs { BrowserTab, becomes_true, css, open_blank_tab, role, wait }
 import ./app { Adjustment, adjust, counts }
 import ./mosaics/whale
 import ./reading {
-  drawn, drawn_body, figures, finish_whale, open_page, paths_in, press_at, set_greedy, tiles_in,
+  drag, drawn, drawn_body, figures, finish_whale, open_page, paths_in, press_at, set_greedy,
+  tiles_in,
 }
 import ./rules/knot { Tie }
 import ./rules/scene { Scene }
@@ -129,6 +130,52 @@ test "while the body follows a post in a pause, what's kept is what's drawn" {
   wait(250ms)
   before = drawing(tab)
   expect drawn_body(tab) != still and drawing(open_on(kept_text(tab), "later")) == before
+}
+
+// Counts the frames of the next ten seconds in which the work is written. A write drops the space.
+fn writes_in_ten_seconds(tab: BrowserTab) -> Int {
+  var writes = 0
+  for _ in 0..40 {
+    tab.store(:local, work_key, "{kept_text(tab)} ", is_heard: false)
+    wait(250ms)
+    if not kept_text(tab).ends_with(" ") { writes += 1 }
+  }
+
+  writes
+}
+
+type Pause = first_visit | reloaded | post_dragged
+
+test "after 30 seconds, a page that opened paused writes its work once a second" {
+  set_time_limit(120s)
+  tab = open_blank_tab()
+  tab.set_reduced_motion(true)
+  tab.set_frame_rate(4)
+  tab.visit("/")
+  for pause in Pause.all {
+    match pause {
+      :first_visit => {}
+      :reloaded => tab.reload()
+      :post_dragged => drag(tab, (370.0, 455.0), (300.0, 600.0))
+    }
+
+    wait(30s)
+    expect 1 <= writes_in_ten_seconds(tab) <= 11
+  }
+}
+
+test "a paused page that's reloaded before its body has settled comes back as it was last drawn" {
+  set_time_limit(120s)
+  tab = open_page()
+  tab.click("Pause")
+  tab.set_frame_rate(60)
+  (still, posts) = (drawn_body(tab), post_places(tab))
+  drag(tab, (370.0, 455.0), (300.0, 600.0))
+  wait(100ms)
+  before = (drawing(tab), post_places(tab))
+  expect drawn_body(tab) != still and post_places(tab) != posts
+  tab.reload()
+  expect (drawing(tab), post_places(tab)) == before
 }
 
 test "no time passes while the page is closed" {
