@@ -172,6 +172,34 @@ test "knots come round to lie along the route, even while the engine is paused" 
   expect biggest_move(scene.body(), relaxed) < 0.01
 }
 
+// The page keeps each change of a paused body, however small, so nearly still isn't enough.
+test "after any change, a pause comes to a dead stop within 30 seconds, and comes back stopped" {
+  set_time_limit(120s)
+  var rng = random.new(each(1, 2, 3, 4, 5, 6, 7, 8)), tuning = Tuning {}
+  var scene = Scene(whale.lay([]), tuning)
+  for _ in 0..25 {
+    make(any_change(edit rng), edit tuning)
+    scene.advance(rng.below(8000), tuning)
+    for _ in 0..rng.below(4) { make(any_change(edit rng), edit tuning) }
+
+    if rng.below(4) == 0 {
+      _ = scene.set_mark(point(1200.0 * rng.float(), 400.0 + 500.0 * rng.float()))
+      scene.move_on()
+    }
+
+    frame_ms = [7, 16, 33, 250][rng.below(4)]
+    for _ in 0..30_000 / frame_ms { scene.follow_posts(frame_ms, tuning) }
+
+    stopped = scene.memo()
+    var recalled = scene.read_back()
+    for ms in [0, 1, 16, 17, 250] {
+      scene.follow_posts(ms, tuning)
+      recalled.follow_posts(ms, tuning)
+      expect scene.memo() == stopped and recalled.body() == scene.body()
+    }
+  }
+}
+
 test "through random changes, each of the whale's tiles lands on a spot of its own" {
   var rng = random.new(each(1, 2, 3, 4)), tuning = Tuning {}
   var scene = Scene(whale.lay([]), tuning)
