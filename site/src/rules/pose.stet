@@ -50,7 +50,10 @@ pub fn turned(route: Route, knots: [Knot], sway: Sway, bearings: [F64], seconds:
   seats.sorted_by(seat => seat.number).map(seat => {
     goal = seat.route_angle(spine)
     bearing = seat.bearing else goal
-    bearing + turn_between(bearing, goal).clamp(-most, most)
+    turn = turn_between(bearing, goal)
+
+    // Adding the whole turn can miss the goal by a rounding, and then the knot would never rest.
+    if turn.abs() <= most { goal } else { bearing + turn.clamp(-most, most) }
   })
 }
 

@@ -20,6 +20,10 @@ const coil_quarters = 8
 // this many units a second.
 const top_speed = 900.0
 
+// A gap that only ever shrinks by a part of itself never closes, and the body would never rest. So
+// one this small, which is far too small to be drawn, is closed at once.
+const tiny_gap = 0.001
+
 // The route passes through `at`, in the direction of `way`.
 data Stop { at: Point, way: Point }
 Stop is vector
@@ -93,7 +97,7 @@ pub fn Route.approach(edit self, goal: Route, seconds: F64) {
       closed(gaps[1..].sum(), 12.0, seconds)
     }
 
-    @stops[i] += (stop - @stops[i]) * part
+    @stops[i] = if gaps[i] < tiny_gap { stop } else { @stops[i] + (stop - @stops[i]) * part }
   }
 
   @coil.approach(goal.coil, seconds)
@@ -101,7 +105,13 @@ pub fn Route.approach(edit self, goal: Route, seconds: F64) {
 
 fn Coil.approach(edit self, goal: Coil, seconds: F64) {
   turn = turn_between(@entry, goal.entry)
-  part = closed(distance(@middle, goal.middle) + turn.abs() * coil_radius, 1.5, seconds)
+  gap = distance(@middle, goal.middle) + turn.abs() * coil_radius
+  if gap < tiny_gap {
+    self = goal
+    return
+  }
+
+  part = closed(gap, 1.5, seconds)
   @middle = @middle.mix(goal.middle, part)
   @entry += turn * part
 }
