@@ -1,7 +1,8 @@
 // What the panel has for the visitor comes into view, wherever it has been scrolled to.
 import test_tabs { BrowserTab, css, wait }
 import ./keeper { Standing, displace, displaced, notices, refused, unreadable }
-import ./reading { handle, open_page }
+import ./reading { handle, open_page, ring_read }
+import ./views/ring { first_reading }
 
 with test_tabs
 
@@ -102,4 +103,33 @@ test "each notice comes into view as it appears, and only then, in any shape of 
     wait(3s)
     expect tab.bounding_box(css(".dials")) == before
   }
+}
+
+// A step that's aimed at the seabed would first scroll the page to its top, as no finger does.
+fn tap_at(tab: BrowserTab, x: F64, y: F64) {
+  (water, page) = (tab.bounding_box(css("#water")), tab.bounding_box(css("main")))
+  scale = water.width / 1200.0
+  tab.finger_down(css("main"), water.x - page.x + x * scale, water.y - page.y + y * scale)
+  tab.finger_up()
+}
+
+test "on a phone, a second refusal for the same reason comes into view" {
+  set_time_limit(120s)
+  tab = open_phone()
+  tab.click("Pause")
+  tap_at(tab, 70.0, 700.0)
+  scroll_down(tab)
+  tap_at(tab, 1130.0, 600.0)
+  expect is_in_sight(tab, css("p", text: "That's too near an edge of the floor for a mark."))
+}
+
+test "on a phone, tapping the ring that's being read brings its reading back into view" {
+  set_time_limit(120s)
+  tab = open_phone()
+  tab.click("Pause")
+  tap_at(tab, 745.0, 713.0)
+  scroll_down(tab)
+  expect not is_in_sight(tab, css(".reading"))
+  tap_at(tab, 745.0, 713.0)
+  expect ring_read(tab) == first_reading and is_in_sight(tab, css(".reading"))
 }
