@@ -1,4 +1,5 @@
 // What the panel has for the visitor comes into view, wherever it has been scrolled to.
+import random
 import test_tabs { BrowserTab, css, wait }
 import ./keeper { Standing, displace, displaced, notices, refused, unreadable }
 import ./reading { handle, open_page, ring_read }
@@ -132,4 +133,36 @@ test "on a phone, tapping the ring that's being read brings its reading back int
   expect not is_in_sight(tab, css(".reading"))
   tap_at(tab, 745.0, 713.0)
   expect ring_read(tab) == first_reading and is_in_sight(tab, css(".reading"))
+}
+
+// Two of the refusals have the same reason. The key is pressed near an edge too.
+table Question | place: (F64, F64)? | answer: Str {
+  left_edge    | (70.0, 700.0)      | ".planning .refused"
+  right_edge   | (1130.0, 600.0)    | ".planning .refused"
+  gold_dot     | (865.0, 713.0)     | ".planning .refused"
+  key          | none               | ".planning .refused"
+  heart        | (745.0, 713.0)     | ".reading"
+  petal        | (745.0, 684.0)     | ".reading"
+}
+
+test "every refusal and reading comes into view, whatever came before, in any shape of window" {
+  set_time_limit(180s)
+  (width, height) = each(windows)
+  var rng = random.new(width), questions = Question.all.map(question => question)
+  rng.shuffle(edit questions)
+  tab = open_page()
+  tab.resize(width, height)
+  wait(1s)
+  tab.click("Pause")
+  tab.focus(css(".floor-cursor"))
+  for _ in 0..14 { tab.press("up") }
+
+  for question in questions {
+    for pixels in [2000.0, -2000.0, 2000.0] {
+      if question.place is none { tab.focus(css(".floor-cursor")) }
+      scroll(tab, pixels)
+      if question.place is some((x, y)) { tap_at(tab, x, y) } else { tab.press("enter") }
+      expect is_in_sight(tab, css(question.answer), height: height)
+    }
+  }
 }
