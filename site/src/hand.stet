@@ -89,12 +89,15 @@ fn take_hold(event: PointerEvent, piece: Piece, middle: Point) {
   @grips.push(Grip { pointer: event.id, piece, offset, first_pixel: pixel_of(event) })
 }
 
-// A press that has missed the marks goes to a tile, and then bare floor.
+// A press that has missed the marks goes to a tile, and then bare floor. The panel may have been
+// scrolled past its answer, which has to be shown even if it's the same as the last.
 fn press_floor(at: Point) {
   if world.scene.ring_near(at) is some(ring) {
     world.pick(ring)
+    Window.scroll_into_view("reading")
   } else if ground.floor.holds(at) {
     world.set_mark(at)
+    if world.refusal is not none { Window.scroll_into_view("planning") }
   }
 }
 

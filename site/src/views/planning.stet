@@ -40,13 +40,6 @@ fn advice() -> Text {
 }
 
 pub view Planning() {
-  // On a phone, the panel may have been scrolled past it.
-  task show_refusal {
-    restart on world.refusal
-
-    if world.refusal is not none { Window.scroll_into_view("planning") }
-  }
-
   <section id="planning" class="planning" aria-label="Marks">
     <p role="status" class.refused={world.refusal is not none}>
       if world.refusal is some(refusal) { {reason(refusal)} } else { {advice()} }

@@ -34,13 +34,6 @@ fn landed_patches(throws: [Int]) -> List<Patch> {
 
 // This is there even when it's empty, so that a screen reader hears what's added to it.
 pub view Reading() {
-  // On a phone, the panel may have been scrolled past it.
-  task show {
-    restart on world.picked_ring
-
-    if world.picked_ring is not none { Window.scroll_into_view("reading") }
-  }
-
   <div id="reading" class="reading" role="status" tabindex="-1">
     if world.picked_ring?.pattern is some(pattern) {
       <h2>"This ring"</h2>
