@@ -6,6 +6,7 @@ A page test can neither force colors nor read the screen, so this drives Chromiu
 import contextlib
 import functools
 import http.server
+import itertools
 import json
 import os
 import shutil
@@ -16,8 +17,17 @@ import tempfile
 import threading
 import time
 
+KNOTS = ["Simple", "Figure eight"]
+PACES = ["Pause", "Run", "Hurry"]
+
 # Choosing a control has to change at least this much of it, by a contrast of 3 to 1 or more.
 LEAST_SHARE = 0.25
+
+# The focus still has to show on the chosen knot. This is about a line of one pixel round it.
+LEAST_RING_SHARE = 0.03
+
+# A picture of a control has this many pixels round it, to take in the focus's ring.
+MARGIN = 4
 
 # Gives the share of pixels that contrast by 3 to 1 between two pictures, as WCAG measures it.
 CONTRASTING_SHARE = """async (...pictures) => {
@@ -34,8 +44,17 @@ CONTRASTING_SHARE = """async (...pictures) => {
   return a.filter((light, i) => Math.max(light / b[i], b[i] / light) >= 3).length / a.length
 }"""
 
-BOX_OF = """name => [...document.querySelectorAll("label, button")]
-  .find(control => control.textContent.trim() == name)?.getBoundingClientRect().toJSON()"""
+# Gives the names in each group of controls of which one is chosen.
+CHOICES = """() => {
+  const controls = document.querySelectorAll("label:has([type=radio]), [aria-pressed]")
+  return [...Map.groupBy(controls, control => control.parentElement).values()]
+    .map(group => group.map(control => control.textContent.trim()))
+}"""
+
+NAMED = """[...document.querySelectorAll("label, button")]
+  .find(control => control.textContent.trim() == name)"""
+
+BOX_OF = f"name => {NAMED}?.getBoundingClientRect().toJSON()"
 
 
 class Tab:
@@ -91,14 +110,18 @@ class Tab:
         """Takes the pointer and the focus to the panel's empty corner."""
         self.click_at(1275, 5)
 
+    def focus(self, name):
+        self.run(f"name => {NAMED}.focus({{ focusVisible: true }})", name)
+
     def picture_of(self, name):
         self.run("""async () => {
           await new Promise(requestAnimationFrame)
           await Promise.allSettled(document.getAnimations().map(fade => fade.finished))
         }""")
         box = self.run(BOX_OF, name)
-        clip = {side: round(box[side]) for side in ["x", "y", "width", "height"]}
-        return self.call("Page.captureScreenshot", clip={**clip, "scale": 1})["data"]
+        corner = {side: round(box[side]) - MARGIN for side in ["x", "y"]}
+        size = {side: round(box[side]) + 2 * MARGIN for side in ["width", "height"]}
+        return self.call("Page.captureScreenshot", clip={**corner, **size, "scale": 1})["data"]
 
 
 class QuietHandler(http.server.SimpleHTTPRequestHandler):
@@ -128,16 +151,31 @@ def open_tab(chromium):
 
 
 def faults_in(tab):
-    for name, other in [("Figure eight", "Simple"), ("Simple", "Figure eight")]:
-        pictures = []
-        for choice in [other, name]:
-            tab.click(choice)
-            tab.click_away()
-            pictures.append(tab.picture_of(name))
+    groups = tab.run(CHOICES)
+    if KNOTS not in groups or PACES not in groups:
+        yield f"only these choices were found: {groups}"
 
-        share = tab.run(CONTRASTING_SHARE, *pictures)
-        if share < LEAST_SHARE:
-            yield f"choosing {name} changes {share:.0%} of it"
+    for group in groups:
+        for name, other in itertools.permutations(group, 2):
+            tab.click(other)
+            tab.click_away()
+            unchosen = tab.picture_of(name)
+            tab.click(name)
+            pointed_at = tab.picture_of(name)
+            tab.click_away()
+            blurred = tab.picture_of(name)
+            tab.focus(name)
+            focused = tab.picture_of(name)
+
+            states = {"pointed at": pointed_at, "left alone": blurred, "focused": focused}
+            for state, chosen in states.items():
+                share = tab.run(CONTRASTING_SHARE, unchosen, chosen)
+                if share < LEAST_SHARE:
+                    yield f"choosing {name} over {other} changes {share:.0%} of it, {state}"
+
+            ring = tab.run(CONTRASTING_SHARE, blurred, focused)
+            if group == KNOTS and ring < LEAST_RING_SHARE:
+                yield f"the focus changes {ring:.0%} of {name}, once it's chosen over {other}"
 
 
 def main():
