@@ -41,6 +41,17 @@ legend {
 .kind:has(:checked) { border-color: var(--gold); background: #dfae5512; color: var(--gold) }
 .kind:has(:focus-visible) { outline: 2px solid var(--slime); outline-offset: 2px }
 
+/* Forced colors would make both kinds look alike, so the chosen one is filled, as the pace is. */
+@media (forced-colors: active) {
+  .kind:has(:checked) {
+    forced-color-adjust: none;
+    border-color: Highlight;
+    outline-color: CanvasText;
+    background: Highlight;
+    color: HighlightText;
+  }
+}
+
 .kind input {
   position: absolute;
   inset: 0;
