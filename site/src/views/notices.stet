@@ -6,7 +6,9 @@ import ../world
 pub view Notices() {
   <div class="notices" role="status">
     if world.was_unreadable {
-      <Notice id="unreadable">"Your earlier work couldn't be read, so this is a fresh start."</Notice>
+      <Notice id="unreadable">
+        "Your earlier work couldn't be read, so this is a fresh start."
+      </Notice>
     }
     match keeper.standing {
       :kept => {}
