@@ -255,3 +255,36 @@ test "a mark that's held or has the focus as the last tile lands can't be moved 
   tab.pointer_up()
   expect marks_shown(tab) == ["1 at 924, 830"] and kept(tab).scene.plans == plans
 }
+
+test "after Start over and a removal, Shift moves the right mark by a unit, but a post by 15" {
+  set_time_limit(120s)
+  tab = open_marked([(250.0, 740.0), (1000.0, 520.0)])
+  press_at(tab, 850.0, 260.0)
+  expect tab.count(css(".mark, .lure")) == 3
+  tab.click("Start over")
+  tab.click("Mend it")
+  expect tab.count(css(".mark, .lure")) == 0
+
+  for (x, y) in [(1000.0, 520.0), (250.0, 740.0), (1000.0, 780.0), (250.0, 740.0)] {
+    press_at(tab, x, y)
+  }
+
+  tab.press_in(mark_handle(2), "shift+left")
+  expect marks_shown(tab) == ["1 at 1000, 520", "2 at 999, 780"]
+  tab.press_in(handle(1), "shift+left")
+  expect post_places(tab)[0] == "translate(355 455)"
+}
+
+test "a finger that holds a mark through Start over has no hold on the next one that's set" {
+  set_time_limit(120s)
+  tab = open_marked([(250.0, 740.0)])
+  tab.finger_down(water(), 250.0, 740.0, finger: 1)
+  tab.press_in("Start over", "enter")
+  tab.press_in("Mend it", "enter")
+  tab.finger_down(water(), 1000.0, 520.0, finger: 2)
+  tab.finger_up(finger: 2)
+  expect tab.count(css(".mark.held, .forecast.bright")) == 0
+  if each(true, false) { tab.finger_move(water(), 200.0, 600.0, finger: 1) }
+  tab.finger_up(finger: 1)
+  expect marks_shown(tab) == ["1 at 1000, 520"]
+}

@@ -1,3 +1,5 @@
+import codec
+import sha256
 import test_tabs { becomes_true, css, open_blank_tab, wait }
 import ../reading { colors_drawn, drawn, figures, open_page, set_greedy }
 
@@ -92,4 +94,15 @@ test "at any point in a cycle, a saved picture has as many tiles of each color a
     expect tiles_saved(file, "floor") == figures(tab)[2]
     for fill, tiles in colors { expect saved_in_color(file, fill) == tiles }
   }
+}
+
+test "a picture that's saved before any time has passed is the same file that it always was" {
+  tab = open_blank_tab()
+  tab.set_reduced_motion(true)
+  tab.visit("/")
+  tab.click("Save picture")
+  file = tab.downloads()[0].body
+  expect file.size == 922_415
+  expect codec.hex(sha256.sha256(file))
+    == "0546db43539558955d96df3f840bb8ab19e7f8b1afb8d25abadc30bc502b5b49"
 }

@@ -25,7 +25,7 @@ pub fn marks_shown(tab: BrowserTab) -> List<Text> {
   })
 }
 
-fn said(tab: BrowserTab) -> Text { tab.texts(css(".planning p"))[0] }
+pub fn said(tab: BrowserTab) -> Text { tab.texts(css(".planning p"))[0] }
 
 pub fn are_round(dots: [Point], x: F64, y: F64) -> Bool {
   dots.size > 100 and dots.all(dot => distance(dot, point(x, y)) < 150.0)
@@ -236,4 +236,31 @@ test "the keyboard alone can set and remove a mark, move on, read a ring and use
   expect tab.value("Slime") == "4"
   press_keys(tab, [("tab", 1), ("enter", 1), ("tab", 1)])
   expect ring_read(tab) == [] and tab.is_focused("Simple")
+}
+
+test "of several reasons for setting no mark, the panel gives the count, an edge, a mark, then a dot" {
+  set_time_limit(120s)
+  tab = open_paused()
+  press_at(tab, 915.0, 713.0)
+  press_at(tab, 865.0, 713.0)
+  expect said(tab) == "That's too near another mark."
+  press_at(tab, 120.0, 760.0)
+  press_at(tab, 70.0, 760.0)
+  expect said(tab) == "That's too near an edge of the floor for a mark."
+
+  for (x, y) in [(120.0, 480.0), (120.0, 620.0), (260.0, 620.0), (260.0, 760.0), (70.0, 700.0)] {
+    press_at(tab, x, y)
+  }
+
+  expect said(tab) == "Six marks were already waiting, so none was set."
+}
+
+test "a reading outlasts a press outside the floor, and a new mark" {
+  set_time_limit(120s)
+  tab = open_paused()
+  for (x, y) in [(250.0, 740.0), (745.0, 713.0), (20.0, 700.0), (1000.0, 520.0)] {
+    press_at(tab, x, y)
+  }
+
+  expect marks_shown(tab) == ["1 at 250, 740", "2 at 1000, 520"] and ring_read(tab) == first_reading
 }

@@ -1,5 +1,6 @@
 import test_tabs { BrowserTab, becomes_true, css, wait }
-import ../reading { each_match, figures, finish_whale, open_page, set_greedy }
+import ../reading { drag, each_match, figures, finish_whale, open_page, press_at, set_greedy }
+import ./planning { said }
 
 with test_tabs
 
@@ -56,4 +57,23 @@ test "nothing fades while a tile is adrift, and a post that's held is let go as 
   tab.click("Start over")
   tab.click("Mend it")
   expect post_places(tab) == posts
+}
+
+test "the dots and the lure go as the last tile is flicked, and the rest only once it has landed" {
+  set_time_limit(120s)
+  tab = open_page()
+  set_greedy(tab)
+  expect becomes_true(60s, () => figures(tab)[2] == 1818)
+  tab.click("Pause")
+  expect tab.count(css(".drifting path")) > 0
+  expect tab.is_visible("The whale is gone. She was awake all along.")
+  press_at(tab, 600.0, 200.0)
+  expect tab.count(css(".forecast, .promised, .lure")) == 0
+  drag(tab, (370.0, 455.0), (300.0, 600.0))
+  expect post_places(tab)[0] == "translate(300 600)" and tab.is_enabled("Move on")
+  expect said(tab) == "Press bare floor to mark where a rosette will grow."
+
+  tab.click("Run")
+  expect becomes_true(10s, () => tab.count(css(".drifting path")) == 0)
+  expect said(tab) == "Every tile has been laid." and tab.is_disabled("Move on")
 }
