@@ -1,21 +1,11 @@
 #!/usr/bin/env python3
 """Checks that what's chosen stands out in forced colors.
 
-A page test can neither force colors nor read the screen, so this drives Chromium itself.
+A page test can neither force colors nor read the screen, so this is a script.
 """
-import contextlib
-import functools
-import http.server
 import itertools
-import json
-import os
-import shutil
-import signal
-import subprocess
-import sys
-import tempfile
-import threading
-import time
+
+import chromium
 
 KNOTS = ["Simple", "Figure eight"]
 PACES = ["Pause", "Run", "Hurry"]
@@ -57,97 +47,29 @@ NAMED = """[...document.querySelectorAll("label, button")]
 BOX_OF = f"name => {NAMED}?.getBoundingClientRect().toJSON()"
 
 
-class Tab:
-    """A tab that's driven by the DevTools protocol, over Chromium's pipes."""
-
-    def __init__(self, process):
-        self.process, self.unread, self.last_id, self.session = process, b"", 0, {}
-        target = self.call("Target.createTarget", url="about:blank")
-        self.session = self.call("Target.attachToTarget", **target, flatten=True)
-
-    def call(self, method, **params):
-        self.last_id += 1
-        request = {"id": self.last_id, "method": method, "params": params, **self.session}
-        self.process.stdin.write(json.dumps(request).encode() + b"\0")
-        while True:
-            while b"\0" not in self.unread:
-                self.unread += self.process.stdout.read(65536) or sys.exit("Chromium has gone.")
-            text, self.unread = self.unread.split(b"\0", 1)
-            reply = json.loads(text)
-            if reply.get("id") == self.last_id:
-                if "error" in reply or "exceptionDetails" in reply["result"]:
-                    sys.exit(f"{method} failed: {reply}")
-                return reply["result"]
-
-    def run(self, function, *args):
-        code = f"({function})(...{json.dumps(args)})"
-        reply = self.call("Runtime.evaluate", expression=code, awaitPromise=True, returnByValue=True)
-        return reply["result"].get("value")
-
-    def visit(self, address, scheme):
-        media = {
-            "forced-colors": "active",
-            "prefers-color-scheme": scheme,
-            "prefers-reduced-motion": "reduce",
-        }
-        features = [{"name": name, "value": value} for name, value in media.items()]
-        self.call("Emulation.setEmulatedMedia", features=features)
-        self.call("Emulation.setDeviceMetricsOverride",
-                  width=1280, height=800, deviceScaleFactor=1, mobile=False)
-        self.call("Page.navigate", url=address)
-        while not self.run(BOX_OF, "Pause"):
-            time.sleep(0.1)
-
-    def click_at(self, x, y):
-        for step in ["mouseMoved", "mousePressed", "mouseReleased"]:
-            self.call("Input.dispatchMouseEvent", type=step, x=x, y=y, button="left", clickCount=1)
-
-    def click(self, name):
-        box = self.run(BOX_OF, name)
-        self.click_at(box["x"] + box["width"] / 2, box["y"] + box["height"] / 2)
-
-    def click_away(self):
-        """Takes the pointer and the focus to the panel's empty corner."""
-        self.click_at(1275, 5)
-
-    def focus(self, name):
-        self.run(f"name => {NAMED}.focus({{ focusVisible: true }})", name)
-
-    def picture_of(self, name):
-        self.run("""async () => {
-          await new Promise(requestAnimationFrame)
-          await Promise.allSettled(document.getAnimations().map(fade => fade.finished))
-        }""")
-        box = self.run(BOX_OF, name)
-        corner = {side: round(box[side]) - MARGIN for side in ["x", "y"]}
-        size = {side: round(box[side]) + 2 * MARGIN for side in ["width", "height"]}
-        return self.call("Page.captureScreenshot", clip={**corner, **size, "scale": 1})["data"]
+def click(tab, name):
+    box = tab.run(BOX_OF, name)
+    tab.click_at(box["x"] + box["width"] / 2, box["y"] + box["height"] / 2)
 
 
-class QuietHandler(http.server.SimpleHTTPRequestHandler):
-    def log_message(self, *_):
-        pass
+def click_away(tab):
+    """Takes the pointer and the focus to the panel's empty corner."""
+    tab.click_at(1275, 5)
 
 
-def serve(folder):
-    handler = functools.partial(QuietHandler, directory=folder)
-    server = http.server.ThreadingHTTPServer(("127.0.0.1", 0), handler)
-    threading.Thread(target=server.serve_forever, daemon=True).start()
-    return f"http://127.0.0.1:{server.server_port}/"
+def focus(tab, name):
+    tab.run(f"name => {NAMED}.focus({{ focusVisible: true }})", name)
 
 
-@contextlib.contextmanager
-def open_tab(chromium):
-    with tempfile.TemporaryDirectory(ignore_cleanup_errors=True) as profile:
-        flags = ["--headless", "--remote-debugging-pipe", f"--user-data-dir={profile}"]
-        if os.geteuid() == 0:
-            flags.append("--no-sandbox")  # Chromium won't start as root with its sandbox.
-
-        # It listens on descriptor 3 and answers on 4, and it quits when they're closed.
-        command = ["sh", "-c", 'exec "$@" 3<&0 4>&1 </dev/null >/dev/null 2>&1', "sh", chromium]
-        pipe = subprocess.PIPE
-        with subprocess.Popen(command + flags, stdin=pipe, stdout=pipe, bufsize=0) as process:
-            yield Tab(process)
+def picture_of(tab, name):
+    tab.run("""async () => {
+      await new Promise(requestAnimationFrame)
+      await Promise.allSettled(document.getAnimations().map(fade => fade.finished))
+    }""")
+    box = tab.run(BOX_OF, name)
+    corner = {side: round(box[side]) - MARGIN for side in ["x", "y"]}
+    size = {side: round(box[side]) + 2 * MARGIN for side in ["width", "height"]}
+    return tab.call("Page.captureScreenshot", clip={**corner, **size, "scale": 1})["data"]
 
 
 def faults_in(tab):
@@ -157,15 +79,15 @@ def faults_in(tab):
 
     for group in groups:
         for name, other in itertools.permutations(group, 2):
-            tab.click(other)
-            tab.click_away()
-            unchosen = tab.picture_of(name)
-            tab.click(name)
-            pointed_at = tab.picture_of(name)
-            tab.click_away()
-            blurred = tab.picture_of(name)
-            tab.focus(name)
-            focused = tab.picture_of(name)
+            click(tab, other)
+            click_away(tab)
+            unchosen = picture_of(tab, name)
+            click(tab, name)
+            pointed_at = picture_of(tab, name)
+            click_away(tab)
+            blurred = picture_of(tab, name)
+            focus(tab, name)
+            focused = picture_of(tab, name)
 
             states = {"pointed at": pointed_at, "left alone": blurred, "focused": focused}
             for state, chosen in states.items():
@@ -178,23 +100,11 @@ def faults_in(tab):
                 yield f"the focus changes {ring:.0%} of {name}, once it's chosen over {other}"
 
 
-def main():
-    signal.alarm(300)
-    names = [os.environ.get("CHROME"), os.environ.get("CHROME_PATH"), "chromium", "google-chrome"]
-    chromium = next((name for name in names if name and shutil.which(name)), None)
-    if chromium is None:
-        with open(os.environ["SKIP_FILE"], "w") as reason:
-            reason.write("Chromium wasn't found.")
-        return
-
-    address, faults = serve(os.environ["SITE"]), []
+def check(address):
     for scheme in ["light", "dark"]:
-        with open_tab(chromium) as tab:
-            tab.visit(address, scheme)
-            faults += [f"In {scheme} forced colors, {fault}." for fault in faults_in(tab)]
-
-    if faults:
-        sys.exit("\n".join(faults))
+        with chromium.open_tab() as tab:
+            tab.open_paused(address, {"forced-colors": "active", "prefers-color-scheme": scheme})
+            yield from (f"In {scheme} forced colors, {fault}." for fault in faults_in(tab))
 
 
-main()
+chromium.run_check(check)
