@@ -1,5 +1,6 @@
 // What counts as an adjustment, and what follows from one.
 import test_tabs { BrowserTab, css }
+import ./app { Adjustment, adjust }
 import ./keeper { displaced, notices }
 import ./reading { drag, open_page, press_at }
 import ./views/planning { open_paused, said }
@@ -31,6 +32,28 @@ test "a refusal outlasts a dial, a post, the lure and a Move on that changes not
   tab.click("Start over")
   tab.click("Mend it")
   expect not is_refusing(tab)
+}
+
+test "of the adjustments, only a mark, Move on and Use these clear a refusal" {
+  set_time_limit(120s)
+  tab = open_paused()
+  press_at(tab, 745.0, 713.0)
+  press_at(tab, 70.0, 700.0)
+  for adjustment in [Adjustment.nothing, :kind, :size, :knots, :slime, :post, :lure] {
+    adjust(tab, adjustment)
+    expect is_refusing(tab)
+  }
+
+  tab.click("Use these")
+  expect not is_refusing(tab)
+
+  // These set a mark, move it and remove it.
+  for (from, to) in [(250.0, 250.0), (250.0, 200.0), (200.0, 200.0)] {
+    press_at(tab, 70.0, 700.0)
+    expect is_refusing(tab)
+    drag(tab, (from, 740.0), (to, 740.0))
+    expect not is_refusing(tab)
+  }
 }
 
 test "Start over doesn't make work adjusted, and doesn't forget that it was" {

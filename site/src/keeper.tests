@@ -437,7 +437,7 @@ fn paused_work(progress: Progress) -> Text {
   var scene = Scene(whale.lay([]), tuning)
   while not has_reached(scene, progress) { scene.advance(100, tuning) }
 
-  Work { scene: scene.memo(), tuning, pace: :still, has_been_tuned: true }.write()
+  Work { scene: scene.memo(), tuning, pace: :still, has_been_adjusted: true }.write()
 }
 
 // All that a paused page shows of what a visitor has asked for.

@@ -11,8 +11,12 @@ pub table Pace | label: Str | rate: Size {
   hurried      | "Hurry"    | 4
 }
 
-pub data Work { scene: Memo, tuning: Tuning, pace: Pace, has_been_tuned: Bool }
-Work is Json { is_saved = true }
+pub data Work { scene: Memo, tuning: Tuning, pace: Pace, has_been_adjusted: Bool }
+
+Work is Json {
+  is_saved = true
+  has_been_adjusted as "has_been_tuned"
+}
 
 pub fn Work.write(self) -> Text { json.encode(self) }
 

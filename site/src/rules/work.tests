@@ -19,7 +19,7 @@ fn work_after(ms: Size) -> Work {
   _ = scene.set_mark(point(1000.0, 520.0))
   scene.advance(15_000, Tuning {})
   scene.advance(ms, greedy)
-  Work { scene: scene.memo(), tuning: greedy, pace: :hurried, has_been_tuned: true }
+  Work { scene: scene.memo(), tuning: greedy, pace: :hurried, has_been_adjusted: true }
 }
 
 // At the first of these moments a knot is braced, and at the second tiles are adrift.

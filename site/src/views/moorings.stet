@@ -88,13 +88,13 @@ pub view Forecast() {
   <path
     class="forecast"
     class.bright={hand.is_dragging}
-    d={ink.dots(@floor.forecast(world.pattern).map(spot => spot.at))}
+    d={ink.dots(world.pale_dots.map(spot => spot.at))}
   />
   <path class="promised" d={ink.dots(@floor.promised().map(spot => spot.at))}/>
 }
 
 pub view Lure() {
-  if world.tuning.lure is some(at) and not world.is_finished {
+  if world.tuning.lure is some(at) and world.can_be_lured {
     <circle class="lure" cx={at.x} cy={at.y} r="9"/>
   }
 }

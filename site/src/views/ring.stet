@@ -38,7 +38,7 @@ pub view Reading() {
     if world.picked_ring?.pattern is some(pattern) {
       <h2>"This ring"</h2>
       if pattern.posts is not none {
-        <button class="small" on.click={world.repeat(pattern)}>"Use these"</button>
+        <button class="small" on.click={world.use_these(pattern)}>"Use these"</button>
       }
       <button class="ghost icon small" aria-label="Close the reading" on.click={world.pick(none)}>
         <Icon name={icons.x}/>
