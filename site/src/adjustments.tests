@@ -1,9 +1,7 @@
 // What counts as an adjustment, and what follows from one.
 import test_tabs { BrowserTab, css }
-import ./app { Adjustment, adjust }
-import ./keeper { displaced, notices }
-import ./reading { drag, open_page, press_at }
-import ./views/planning { open_paused, said }
+import ./testing/driving { Adjustment, adjust, drag, open_page, open_paused, press_at, start_over }
+import ./testing/screen { displaced, notices, said }
 
 with test_tabs
 
@@ -29,8 +27,7 @@ test "a refusal outlasts a dial, a post, the lure and a Move on that changes not
     expect is_refusing(tab) == is_second
   }
 
-  tab.click("Start over")
-  tab.click("Mend it")
+  start_over(tab)
   expect not is_refusing(tab)
 }
 
@@ -66,8 +63,7 @@ test "Start over doesn't make work adjusted, and doesn't forget that it was" {
     }
 
     tab.set_storage_full(true)
-    tab.click("Start over")
-    tab.click("Mend it")
+    start_over(tab)
     tab.reload()
     expect tab.browser_messages().has("Leave site?") == is_marked
   }

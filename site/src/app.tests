@@ -1,11 +1,11 @@
 import test_tabs { BoundingBox, BrowserTab, becomes_true, css, wait }
-import ./reading {
-  colors_drawn, drawn, drawn_body, each_match, figures, finish_whale, handle, open_page, paths_in,
-  pieces, press_at, tiles_in,
-}
 import ./rules/body { Mark }
 import ./rules/crossings { gauss_code, simple_code }
 import ./shapes/plane { distance }
+import ./testing/driving { Adjustment, adjust, counts, finish_whale, handle, open_page, press_at }
+import ./testing/screen {
+  colors_drawn, drawn, drawn_body, each_match, figures, paths_in, pieces, tiles_in,
+}
 
 with test_tabs
 
@@ -151,52 +151,6 @@ test "the browser asks before a reload wipes out a shaped rosette that isn't bei
   expect figures(tab)[2] > 96
   tab.reload()
   expect tab.browser_messages() == ["Leave site?"]
-}
-
-pub type Adjustment =
-  | nothing
-  | kind
-  | size
-  | knots
-  | slime
-  | post
-  | lure
-  | undone
-  | reading
-  | use_these
-  | mark
-  | refused_mark
-  | move_on
-
-// A change of pace, a reading and a mark that's refused aren't really adjustments.
-pub fn counts(adjustment: Adjustment) -> Bool {
-  adjustment is not (:nothing | :reading | :refused_mark)
-}
-
-pub fn adjust(tab: BrowserTab, adjustment: Adjustment) {
-  match adjustment {
-    :nothing => tab.click("Pause")
-    :kind => tab.click("Figure eight")
-    :size => tab.type("Knot size", "1")
-    :knots => tab.type("Knots", "5")
-    :slime => tab.type("Slime", "9")
-    :post => tab.press_in(handle(1), "left")
-    :lure => press_at(tab, 850.0, 260.0)
-    :reading => press_at(tab, 745.0, 713.0)
-    // These are what's already set.
-    :use_these => {
-      press_at(tab, 745.0, 713.0)
-      tab.click("Use these")
-    }
-    :mark => press_at(tab, 250.0, 740.0)
-    :refused_mark => press_at(tab, 800.0, 430.0)
-    :move_on => tab.click("Move on")
-    :undone => {
-      tab.click("Figure eight")
-      wait(1s)
-      tab.click("Simple")
-    }
-  }
 }
 
 test "a page that isn't being kept asks before it's left after any adjustment, and only then" {

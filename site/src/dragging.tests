@@ -1,26 +1,16 @@
 // Moving a mark on the page.
 import test_tabs { BrowserTab, becomes_true, css, open_blank_tab, wait }
-import ./keeper { displaced, kept, notices }
-import ./reading { dots_of, drag, figures, handle, open_page, press_at, ring_read, set_greedy }
-import ./views/planning { are_round, marks_shown, open_paused }
-import ./views/stage { post_places }
+import ./shapes/plane { point }
+import ./testing/driving {
+  drag, go_down, handle, mark_handle, open_marked, open_page, open_paused, press_at, set_greedy,
+  start_over, water,
+}
+import ./testing/screen {
+  are_round, displaced, dots_of, figures, marks_shown, notices, post_places, ring_read,
+}
+import ./testing/stored { kept }
 
 with test_tabs
-
-fn water() -> Text { css("#water") }
-
-// A first visit, paused, with marks at these places.
-fn open_marked(places: [(F64, F64)]) -> BrowserTab {
-  tab = open_paused()
-  for (x, y) in places { press_at(tab, x, y) }
-
-  tab
-}
-
-fn go_down(tab: BrowserTab, x: F64, y: F64) {
-  tab.point_at(water(), x, y)
-  tab.pointer_down()
-}
 
 test "a dragged mark keeps its number, moves no other, and is kept, running or paused" {
   set_time_limit(120s)
@@ -202,8 +192,6 @@ test "when mark 1 is used up, a pointer that holds it or the next moves or remov
     }
 }
 
-fn mark_handle(number: Int) -> Text { "Mark {number}. The arrow keys move it, finely with Shift." }
-
 test "Tab reaches the marks in order, between the lure and the cursor, and the arrows move one" {
   set_time_limit(120s)
   tab = open_marked([(250.0, 740.0), (1000.0, 520.0)])
@@ -261,8 +249,7 @@ test "after Start over and a removal, Shift moves the right mark by a unit, but 
   tab = open_marked([(250.0, 740.0), (1000.0, 520.0)])
   press_at(tab, 850.0, 260.0)
   expect tab.count(css(".mark, .lure")) == 3
-  tab.click("Start over")
-  tab.click("Mend it")
+  start_over(tab)
   expect tab.count(css(".mark, .lure")) == 0
 
   for (x, y) in [(1000.0, 520.0), (250.0, 740.0), (1000.0, 780.0), (250.0, 740.0)] {
@@ -272,7 +259,7 @@ test "after Start over and a removal, Shift moves the right mark by a unit, but 
   tab.press_in(mark_handle(2), "shift+left")
   expect marks_shown(tab) == ["1 at 1000, 520", "2 at 999, 780"]
   tab.press_in(handle(1), "shift+left")
-  expect post_places(tab)[0] == "translate(355 455)"
+  expect post_places(tab)[0] == point(355.0, 455.0)
 }
 
 test "a finger that holds a mark through Start over has no hold on the next one that's set" {

@@ -1,24 +1,14 @@
 import test_tabs { BrowserTab, css, wait }
-import ./reading {
-  dots_of, drag, drawn_body, each_match, handle, open_page, pieces, swing_shown, tiles_in,
+import ./testing/driving { drag, go_down, handle, open_page, water }
+import ./testing/screen {
+  dots_of, drawn_body, pieces, places_of, post_places, swing_shown, tiles_in,
 }
 
 with test_tabs
 
-fn water() -> Text { css("#water") }
-
-fn transforms(tab: BrowserTab, selector: Str) -> List<Text> {
-  each_match(tab, selector).map(one => tab.attribute(css(one), "transform") else "")
-}
-
-fn places(tab: BrowserTab, selector: Str = ".post") -> List<Point> {
-  transforms(tab, selector)
-    .map(text => pieces(text.replace("translate(", "M").replace(")", ""))[0][0])
-}
-
 // A pointer lands on whole pixels, which are a little larger than the seabed's units.
 fn is_at(tab: BrowserTab, post: Int, x: F64, y: F64) -> Bool {
-  distance(places(tab)[post], point(x, y)) < 2.0
+  distance(post_places(tab)[post], point(x, y)) < 2.0
 }
 
 test "a post follows a drag from where it was taken, and stays where it's let go" {
@@ -47,7 +37,7 @@ test "the arrow keys move a post, but not off the floor" {
   tab.press("left")
   for _ in 0..6 { tab.press("up") }
 
-  expect places(tab)[0] == point(355.0, 419.0)
+  expect post_places(tab)[0] == point(355.0, 419.0)
 }
 
 test "two fingers drag two posts, and an interruption lets go of both" {
@@ -73,8 +63,7 @@ test "a post's label only shows while it's pointed at, held or focused" {
   expect tab.texts(labels) == ["70% deep"]
 
   // The pointer goes further than the post can.
-  tab.point_at(water(), 520.0, 665.0)
-  tab.pointer_down()
+  go_down(tab, 520.0, 665.0)
   tab.point_at(water(), 520.0, 930.0)
   expect tab.texts(labels) == ["50% curl"]
   tab.pointer_up()
@@ -109,9 +98,9 @@ test "posts in a row promise round ripples, and tiles then land on the dots" {
 test "the eyes under the whale follow the pointer" {
   tab = open_page()
   tab.point_at(water(), 60.0, 200.0)
-  expect places(tab, selector: ".iris")[0].x < -15.0
+  expect places_of(tab, ".iris")[0].x < -15.0
   tab.point_at(water(), 1100.0, 200.0)
-  expect places(tab, selector: ".iris")[0].x > 15.0
+  expect places_of(tab, ".iris")[0].x > 15.0
 }
 
 test "a press on the whale lures the hagfish there, and a press on the floor doesn't" {

@@ -1,54 +1,29 @@
 import json
 import random
 import test_tabs { BrowserTab, becomes_true, css, open_blank_tab, role, wait }
-import ./app { Adjustment, adjust, counts }
 import ./mosaics/whale
-import ./reading {
-  drag, drawn, drawn_body, figures, finish_whale, open_page, paths_in, press_at, set_greedy,
-  tiles_in,
-}
 import ./rules/knot { Tie }
 import ./rules/scene { Scene }
 import ./rules/tuning { Tuning }
-import ./rules/work { finished_work }
-import ./views/planning { marks_shown }
-import ./views/stage { is_clear, post_places }
+import ./shapes/plane { Point }
+import ./testing/driving {
+  Adjustment, adjust, counts, drag, finish_whale, handle, open_page, open_paused,
+  open_with_less_motion, press_at, set_greedy, start_over,
+}
+import ./testing/samples { finished_work, kept_before_marks }
+import ./testing/screen {
+  displaced, drawn, drawn_body, figures, is_clear, marks_shown, notices, paths_in, post_places,
+  refused, tiles_in, unreadable,
+}
+import ./testing/stored { displace, kept, kept_text, open_on }
 
 with test_tabs
-
-pub const unreadable = "Your earlier work couldn't be read, so this is a fresh start."
-pub const refused = "This work isn't being kept, since the browser's storage is full or turned off."
-pub const displaced = "This work isn't being kept, since another tab has taken over. Move a dial or a post to keep it instead."
-
-pub fn notices(tab: BrowserTab) -> List<Text> { tab.texts(css(".notices p")) }
-
-fn kept_text(tab: BrowserTab) -> Text {
-  tab.stored(:local, work_key) else panic("the work should be kept")
-}
-
-pub fn kept(tab: BrowserTab) -> Work { json.decode<Work>(kept_text(tab)) }
-
-// Opens the page in a browser of its own, in which only this has been kept.
-pub fn open_on(text: Str, browser: Str) -> BrowserTab {
-  tab = open_blank_tab(browser: browser)
-  tab.store(:local, work_key, text)
-  tab.set_frame_rate(4)
-  tab.visit("/")
-  tab
-}
-
-// Does what another tab does as it takes over, with a new ticket each time. This tab hears nothing,
-// and what's kept isn't work that could be read.
-pub fn displace(tab: BrowserTab) {
-  tab.store(:local, turn_key, "after {tab.stored(:local, turn_key) else ""}", is_heard: false)
-  tab.store(:local, work_key, "another tab's", is_heard: false)
-}
 
 fn drifting(tab: BrowserTab) -> Int { tab.count(css(".drifting path")) }
 
 fn is_pace(tab: BrowserTab, pace: Str) -> Bool { tab.attribute(pace, "aria-pressed") == "true" }
 
-fn settings(tab: BrowserTab) -> (List<Text>, Bool, List<Text?>, List<Text?>) {
+fn settings(tab: BrowserTab) -> (List<Text>, Bool, List<Point>, List<Text?>) {
   has_lure = tab.count(css(".lure")) == 1
   lure = if has_lure { ["cx", "cy"].map(name => tab.attribute(css(".lure"), name)) } else { [] }
   (tab.texts(css(".dial small")), tab.is_checked("Figure eight"), post_places(tab), lure)
@@ -90,10 +65,7 @@ test "a tab that goes without warning comes back with its settings, and each til
   set_time_limit(120s)
   tab = open_page()
   set_greedy(tab)
-  tab.point_at(css("#water"), 520.0, 665.0)
-  tab.pointer_down()
-  tab.point_at(css("#water"), 300.0, 760.0)
-  tab.pointer_up()
+  drag(tab, (520.0, 665.0), (300.0, 760.0))
   press_at(tab, 1000.0, 130.0)
   expect becomes_true(30s, () => figures(tab)[2] >= 700 and tiles_in(tab, ".settled").size >= 700)
 
@@ -109,10 +81,10 @@ test "in every frame, what's kept has each tile that has landed, and is at most 
   tab = open_page()
   tab.set_frame_rate(20)
   tab.click("Hurry")
-  opened_ms = json.decode<Work>(kept_text(tab)).scene.now_ms
+  opened_ms = kept(tab).scene.now_ms
   for frame in 1..=80 {
     wait(50ms)
-    memo = json.decode<Work>(kept_text(tab)).scene
+    memo = kept(tab).scene
     adrift = memo.journeys.count(journey => journey.lands_ms > memo.now_ms)
     expect memo.engine.ledger.floor.size - adrift == tiles_in(tab, ".settled").size
     expect memo.now_ms - opened_ms >= 4 * (frame * 50 - 1100)
@@ -122,10 +94,9 @@ test "in every frame, what's kept has each tile that has landed, and is at most 
 }
 
 test "while the body follows a post in a pause, what's kept is what's drawn" {
-  tab = open_page()
-  tab.click("Pause")
+  tab = open_paused()
   still = drawn_body(tab)
-  for _ in 0..8 { tab.press_in(css(".post:nth-child(1 of .post)"), "left") }
+  for _ in 0..8 { tab.press_in(handle(1), "left") }
 
   wait(250ms)
   before = drawing(tab)
@@ -148,10 +119,7 @@ type Pause = first_visit | reloaded | post_dragged
 
 test "after 30 seconds, a page that opened paused writes its work once a second" {
   set_time_limit(120s)
-  tab = open_blank_tab()
-  tab.set_reduced_motion(true)
-  tab.set_frame_rate(4)
-  tab.visit("/")
+  tab = open_with_less_motion()
   for pause in Pause.all {
     match pause {
       :first_visit => {}
@@ -166,8 +134,7 @@ test "after 30 seconds, a page that opened paused writes its work once a second"
 
 test "a paused page that's reloaded before its body has settled comes back as it was last drawn" {
   set_time_limit(120s)
-  tab = open_page()
-  tab.click("Pause")
+  tab = open_paused()
   tab.set_frame_rate(60)
   (still, posts) = (drawn_body(tab), post_places(tab))
   drag(tab, (370.0, 455.0), (300.0, 600.0))
@@ -217,8 +184,7 @@ test "a finished floor comes back finished and clear, until it's started over" {
   }
 
   tab.click("Pause")
-  tab.click("Start over")
-  tab.click("Mend it")
+  start_over(tab)
   tab.reload()
   expect figures(tab) == [1818, 0, 0] and drawn(tab) == [1818, 0, 0]
   expect tab.is_visible(css(".stage .hagfish")) and post_places(tab) == posts
@@ -272,8 +238,7 @@ test "with storage full, the hagfish works on, the panel says so, and the browse
 }
 
 test "once storage has room again, even a paused page is kept, and the browser doesn't ask" {
-  tab = open_page()
-  tab.click("Pause")
+  tab = open_paused()
   tab.set_storage_full(true)
   tab.type("Slime", "9")
   wait(5s)
@@ -313,8 +278,7 @@ test "any adjustment takes over from another tab, and changes nothing that it sh
   first = open_page()
   second = open_page()
   second.click("Pause")
-  second.click("Start over")
-  second.click("Mend it")
+  start_over(second)
   was = settings(second)
   expect notices(first) == [displaced]
 
@@ -332,8 +296,7 @@ test "Start over takes over from another tab, whose adjusted page then asks befo
   first = open_page()
   second = open_page()
   second.type("Slime", "9")
-  first.click("Start over")
-  first.click("Mend it")
+  start_over(first)
   expect notices(first) == [] and notices(second) == [displaced]
   expect figures(second) == [1722, 0, 96]
   second.reload()
@@ -348,7 +311,7 @@ test "a write that crosses with a tab's taking over is put right at once" {
   second.click("Pause")
   second.type("Slime", "9")
   second.store(:local, work_key, stale)
-  expect json.decode<Work>(kept_text(second)).tuning.slime == 9 and second.value("Slime") == "9"
+  expect kept(second).tuning.slime == 9 and second.value("Slime") == "9"
 }
 
 test "a tab that didn't hear of another's taking over still leaves its work alone" {
@@ -379,8 +342,7 @@ test "no adjustment of a finished floor brings in the work that another tab has 
   floor = paths_in(first, ".settled")
   second = open_page()
   for adjustment in [Adjustment.lure, :kind, :size, :knots, :slime, :nothing] {
-    second.click("Start over")
-    second.click("Mend it")
+    start_over(second)
     expect notices(first) == [displaced]
     adjust(first, adjustment)
     wait(1s)
@@ -393,8 +355,8 @@ fn finished_and_displaced() -> BrowserTab {
   first = open_page()
   finish_whale(first)
   second = open_page()
-  for button in ["Pause", "Start over", "Mend it"] { second.click(button) }
-
+  second.click("Pause")
+  start_over(second)
   press_at(second, 250.0, 740.0)
   second.close()
   first
@@ -479,10 +441,6 @@ test "at any stage of the work, a press that shows nothing never replaces anothe
     expect_only_seen_presses_take_over(tab, () => press_at(tab, F64(x), F64(y)))
   }
 }
-
-// The page kept this before it had marks, or recorded the posts. Its third post had been dragged to
-// (900, 700), and it was paused once 900 tiles had landed.
-pub const kept_before_marks: Str = embed "samples/kept_before_marks.json"
 
 test "work that was kept before there were marks opens with every tile in its spot" {
   tab = open_on(kept_before_marks, "tab")

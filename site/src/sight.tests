@@ -1,9 +1,10 @@
 // What the panel has for the visitor comes into view, wherever it has been scrolled to.
 import random
 import test_tabs { BrowserTab, css, wait }
-import ./keeper { Standing, displace, displaced, notices, refused, unreadable }
-import ./reading { handle, open_page, ring_read }
-import ./views/ring { first_reading }
+import ./keeper { Standing }
+import ./testing/driving { handle, open_page, water }
+import ./testing/screen { displaced, first_reading, notices, refused, ring_read, unreadable }
+import ./testing/stored { displace }
 
 with test_tabs
 
@@ -108,9 +109,9 @@ test "each notice comes into view as it appears, and only then, in any shape of 
 
 // A step that's aimed at the seabed would first scroll the page to its top, as no finger does.
 fn tap_at(tab: BrowserTab, x: F64, y: F64) {
-  (water, page) = (tab.bounding_box(css("#water")), tab.bounding_box(css("main")))
-  scale = water.width / 1200.0
-  tab.finger_down(css("main"), water.x - page.x + x * scale, water.y - page.y + y * scale)
+  (seabed, page) = (tab.bounding_box(water()), tab.bounding_box(css("main")))
+  scale = seabed.width / 1200.0
+  tab.finger_down(css("main"), seabed.x - page.x + x * scale, seabed.y - page.y + y * scale)
   tab.finger_up()
 }
 
@@ -122,6 +123,17 @@ test "on a phone, a second refusal for the same reason comes into view" {
   scroll_down(tab)
   tap_at(tab, 1130.0, 600.0)
   expect is_in_sight(tab, css("p", text: "That's too near an edge of the floor for a mark."))
+}
+
+test "on a phone, a first reading is within the window, and clear of the seabed" {
+  set_time_limit(120s)
+  tab = open_page()
+  tab.resize(390, 600)
+  tab.click("Pause")
+  tab.finger_down(water(), 745.0, 713.0)
+  tab.finger_up()
+  box = tab.bounding_box(css(".reading"))
+  expect box.y + box.height <= 600.0 and not box.overlaps(tab.bounding_box(css(".tank")))
 }
 
 test "on a phone, tapping the ring that's being read brings its reading back into view" {

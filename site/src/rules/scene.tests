@@ -343,7 +343,8 @@ test "a memo isn't recalled if its floor would come out differently, or it's of 
   expect Scene.recall(slab(), memo) is none
 }
 
-// This follows the ticket's words, with a plain list for the marks.
+// This is README.md's rule for a mark's room, written apart from the code, with a plain list for
+// the marks.
 fn may_mark(at: Point, waiting: [Point], scene: Scene) -> Bool {
   spots = scene.throws.map(throw => throw.to) + scene.floor.promised()
   waiting.size < 6

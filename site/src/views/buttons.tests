@@ -1,13 +1,13 @@
 import codec
 import sha256
 import test_tabs { becomes_true, css, open_blank_tab, wait }
-import ../reading { colors_drawn, drawn, figures, open_page, set_greedy }
+import ../testing/driving { open_page, open_paused, open_with_less_motion, set_greedy, start_over }
+import ../testing/screen { colors_drawn, drawn, figures }
 
 with test_tabs
 
 test "Pause holds the work, and Hurry does the work of 14 seconds in a quarter of the time" {
-  tab = open_page()
-  tab.click("Pause")
+  tab = open_paused()
   wait(20s)
   expect figures(tab) == [1722, 0, 96]
   tab.click("Hurry")
@@ -16,9 +16,7 @@ test "Pause holds the work, and Hurry does the work of 14 seconds in a quarter o
 }
 
 test "the page opens paused for someone who has asked for less motion" {
-  tab = open_blank_tab()
-  tab.set_reduced_motion(true)
-  tab.visit("/")
+  tab = open_with_less_motion()
   expect tab.attribute("Pause", "aria-pressed") == "true"
 }
 
@@ -29,8 +27,7 @@ test "starting over asks first, and then takes back even the tiles that are bein
   tab.click("Cancel")
   expect figures(tab) == [1698, 24, 96]
 
-  tab.click("Start over")
-  tab.click("Mend it")
+  start_over(tab)
   expect figures(tab) == [1818, 0, 0] and drawn(tab) == [1818, 0, 0]
   wait(14s)
   expect figures(tab) == [1794, 0, 24]
@@ -97,9 +94,7 @@ test "at any point in a cycle, a saved picture has as many tiles of each color a
 }
 
 test "a picture that's saved before any time has passed is the same file that it always was" {
-  tab = open_blank_tab()
-  tab.set_reduced_motion(true)
-  tab.visit("/")
+  tab = open_with_less_motion()
   tab.click("Save picture")
   file = tab.downloads()[0].body
   expect file.size == 922_415

@@ -1,6 +1,7 @@
 import test_tabs { BrowserTab, becomes_true, css, wait }
-import ../reading { drawn_body, figures, open_page }
 import ../rules/crossings { gauss_code }
+import ../testing/driving { open_page }
+import ../testing/screen { drawn_body, figures }
 
 with test_tabs
 

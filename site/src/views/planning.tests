@@ -1,35 +1,15 @@
 import test_tabs { BrowserTab, becomes_true, css, wait }
-import ../keeper { kept }
-import ../reading {
-  dots_of, drag, each_match, figures, finish_whale, open_page, pieces, press_at, ring_read,
-  set_greedy, swing_shown, tiles_in,
-}
 import ../shapes/plane { Point, distance, point }
-import ./ring { first_reading }
-import ./stage { is_clear, post_places }
+import ../testing/driving {
+  drag, finish_whale, open_page, open_paused, press_at, set_greedy, start_over, water,
+}
+import ../testing/screen {
+  are_round, dots_of, figures, first_reading, is_clear, marks_shown, post_places, ring_read, said,
+  swing_shown, tiles_in,
+}
+import ../testing/stored { kept }
 
 with test_tabs
-
-pub fn open_paused() -> BrowserTab {
-  tab = open_page()
-  tab.click("Pause")
-  tab
-}
-
-// The number that each mark shows, and its place to the nearest unit.
-pub fn marks_shown(tab: BrowserTab) -> List<Text> {
-  each_match(tab, ".mark").map(mark => {
-    transform = tab.attribute(css(mark), "transform") else ""
-    at = pieces(transform.replace("translate(", "M").replace(")", ""))[0][0]
-    "{tab.texts(css(mark))[0]} at {at.x.round()}, {at.y.round()}"
-  })
-}
-
-pub fn said(tab: BrowserTab) -> Text { tab.texts(css(".planning p"))[0] }
-
-pub fn are_round(dots: [Point], x: F64, y: F64) -> Bool {
-  dots.size > 100 and dots.all(dot => distance(dot, point(x, y)) < 150.0)
-}
 
 test "marks are set, refused, removed and numbered again" {
   set_time_limit(120s)
@@ -78,12 +58,12 @@ test "removing a mark takes over from another tab, and is kept" {
 test "a finger sets and removes a mark, and a press goes to a post ahead of it" {
   set_time_limit(120s)
   tab = open_paused()
-  tab.finger_down(css("#water"), 250.0, 740.0)
+  tab.finger_down(water(), 250.0, 740.0)
   tab.finger_up()
   drag(tab, (520.0, 665.0), (250.0, 740.0))
   drag(tab, (250.0, 740.0), (520.0, 665.0))
   expect marks_shown(tab) == ["1 at 250, 740"]
-  tab.finger_down(css("#water"), 290.0, 740.0)
+  tab.finger_down(water(), 290.0, 740.0)
   tab.finger_up()
   expect marks_shown(tab) == []
 }
@@ -143,8 +123,7 @@ test "the second mark shows as 1 once the first has been used, and Start over cl
   set_greedy(tab)
   expect becomes_true(30s, () => tab.count(css(".mark")) < 2)
   expect marks_shown(tab) == ["1 at 1000, 520"]
-  tab.click("Start over")
-  tab.click("Mend it")
+  start_over(tab)
   expect marks_shown(tab) == [] and kept(tab).scene.plans == []
 }
 
@@ -166,8 +145,7 @@ test "a finished floor still tells what made a mark's rosette, and Use these out
   expect ring_read(tab)
     == ["6 petals, flat ripples, 70% curl", "Figure eight", "10 of 10, 2.0 s from tail to head"]
   tab.click("Use these")
-  tab.click("Start over")
-  tab.click("Mend it")
+  start_over(tab)
   expect post_places(tab) == posts and tab.value("Slime") == "10"
   expect marks_shown(tab) == [] and ring_read(tab) == []
 }
@@ -191,8 +169,7 @@ test "when the last tile lands, marks fade and can't be pressed, and Move on is 
   expect said(tab) == "The floor is finished, so no more marks can be set."
   tab.reload()
   expect is_clear(tab) and tab.is_disabled("Move on")
-  tab.click("Start over")
-  tab.click("Mend it")
+  start_over(tab)
   expect marks_shown(tab) == [] and tab.is_enabled("Move on")
 }
 

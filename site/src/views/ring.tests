@@ -1,19 +1,13 @@
 import test_tabs { BrowserTab, becomes_true, css, wait }
-import ../keeper { kept, kept_before_marks, open_on }
-import ../reading { dots_of, drag, open_page, press_at, ring_read, tiles_in }
 import ../rules/body
 import ../rules/train { Knot, fine }
-import ../rules/work { finished_work }
 import ../shapes/plane { Point, distance, point }
-import ./stage { post_places }
+import ../testing/driving { drag, open_page, open_paused, press_at, start_over }
+import ../testing/samples { finished_work, kept_before_marks }
+import ../testing/screen { dots_of, first_reading, post_places, ring_read, tiles_in }
+import ../testing/stored { kept, open_on }
 
 with test_tabs
-
-pub const first_reading: List<Text> = [
-  "6 petals, 70% deep, 0% curl",
-  "Simple",
-  "4 of 10, 3.8 s from tail to head",
-]
 
 test "a press picks out a tile's whole ring, and reads what made it and not what's set now" {
   set_time_limit(120s)
@@ -39,8 +33,7 @@ test "a press picks out a tile's whole ring, and reads what made it and not what
 
 test "a press goes to a post ahead of the tile under it, and dragging one doesn't end a reading" {
   set_time_limit(120s)
-  tab = open_page()
-  tab.click("Pause")
+  tab = open_paused()
   drag(tab, (520.0, 665.0), (745.0, 713.0))
   drag(tab, (745.0, 713.0), (900.0, 700.0))
   expect ring_read(tab) == []
@@ -53,18 +46,14 @@ type Ending = escape | close | start_over
 
 test "Escape, the close button and Start over each end a reading" {
   set_time_limit(120s)
-  tab = open_page()
-  tab.click("Pause")
+  tab = open_paused()
   for ending in Ending.all {
     press_at(tab, 745.0, 713.0)
     expect ring_read(tab) == first_reading and tab.count(css(".dimmed")) == 1
     match ending {
       :escape => tab.press("escape")
       :close => tab.click("Close the reading")
-      :start_over => {
-        tab.click("Start over")
-        tab.click("Mend it")
-      }
+      :start_over => start_over(tab)
     }
 
     expect ring_read(tab) == [] and tab.count(css(".picked, .dimmed")) == 0
@@ -85,21 +74,9 @@ test "the rings of a finished floor can be read, by the pointer or the keyboard"
   expect ring_read(tab)[0] == "6 petals, 70% deep, 30% curl"
 }
 
-test "on a phone, a reading comes into view wherever the panel has been scrolled to" {
-  set_time_limit(120s)
-  tab = open_page()
-  tab.resize(390, 600)
-  tab.click("Pause")
-  tab.finger_down(css("#water"), 745.0, 713.0)
-  tab.finger_up()
-  box = tab.bounding_box(css(".reading"))
-  expect box.y + box.height <= 600.0 and not box.overlaps(tab.bounding_box(css(".tank")))
-}
-
 test "Use these puts back the posts, the kind of knot and the slime, and nothing else" {
   set_time_limit(120s)
-  tab = open_page()
-  tab.click("Pause")
+  tab = open_paused()
   posts = post_places(tab)
   tab.click("Figure eight")
   for (dial, notch) in [("Knot size", "4"), ("Knots", "3"), ("Slime", "10")] {

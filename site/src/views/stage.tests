@@ -1,18 +1,11 @@
 import test_tabs { BrowserTab, becomes_true, css, wait }
-import ../reading { drag, each_match, figures, finish_whale, open_page, press_at, set_greedy }
-import ./planning { said }
+import ../shapes/plane { point }
+import ../testing/driving {
+  drag, finish_whale, go_down, open_page, press_at, set_greedy, start_over, water,
+}
+import ../testing/screen { figures, is_clear, post_places, said }
 
 with test_tabs
-
-pub fn post_places(tab: BrowserTab) -> List<Text?> {
-  each_match(tab, ".post").map(post => tab.attribute(css(post), "transform"))
-}
-
-// Whether nothing at all is drawn over the mosaics. The cursor only shows while it has the focus.
-pub fn is_clear(tab: BrowserTab) -> Bool {
-  tab.count(css("#water > :not(.loosened, .floor-cursor:not(:focus))")) == 0
-    and tab.attribute(css(".loosened"), "d") == ""
-}
 
 test "the hagfish and posts fade from a finished floor, even in a pause, until it's started over" {
   set_time_limit(120s)
@@ -26,13 +19,9 @@ test "the hagfish and posts fade from a finished floor, even in a pause, until i
   expect is_clear(tab)
 
   // This is where the first post was.
-  tab.point_at(css("#water"), 370.0, 455.0)
-  tab.pointer_down()
-  tab.point_at(css("#water"), 200.0, 600.0)
-  tab.pointer_up()
+  drag(tab, (370.0, 455.0), (200.0, 600.0))
 
-  tab.click("Start over")
-  tab.click("Mend it")
+  start_over(tab)
   expect tab.is_visible(css(".stage .hagfish")) and tab.count(css(".fading")) == 0
   expect post_places(tab) == posts and tab.count(css(".stage [tabindex]")) == 5
 }
@@ -48,14 +37,12 @@ test "nothing fades while a tile is adrift, and a post that's held is let go as 
   expect tab.count(css(".drifting path")) > 0 and tab.count(css(".fading")) == 0
 
   tab.click("Run")
-  tab.point_at(css("#water"), 370.0, 455.0)
-  tab.pointer_down()
+  go_down(tab, 370.0, 455.0)
   expect tab.count(css(".post.held")) == 1
   wait(6s)
-  tab.point_at(css("#water"), 200.0, 600.0)
+  tab.point_at(water(), 200.0, 600.0)
   tab.pointer_up()
-  tab.click("Start over")
-  tab.click("Mend it")
+  start_over(tab)
   expect post_places(tab) == posts
 }
 
@@ -70,7 +57,7 @@ test "the dots and the lure go as the last tile is flicked, and the rest only on
   press_at(tab, 600.0, 200.0)
   expect tab.count(css(".forecast, .promised, .lure")) == 0
   drag(tab, (370.0, 455.0), (300.0, 600.0))
-  expect post_places(tab)[0] == "translate(300 600)" and tab.is_enabled("Move on")
+  expect post_places(tab)[0] == point(300.0, 600.0) and tab.is_enabled("Move on")
   expect said(tab) == "Press bare floor to mark where a rosette will grow."
 
   tab.click("Run")

@@ -1,51 +1,28 @@
-// Helpers that read the page back, as numbers and shapes.
-import test_tabs { BrowserTab, becomes_true, css, open_tab }
-import ./shapes/plane { Point, point }
+// Helpers that read back what the page shows, as words, numbers and shapes. None changes anything.
+import test_tabs { BrowserTab, css }
+import ../shapes/plane { Point, distance, point }
 
-// Every frame has to be simulated, so these tests use few.
-pub fn open_page(browser: Str = "tab") -> BrowserTab {
-  tab = open_tab("/", browser: browser)
-  tab.set_frame_rate(4)
-  tab
-}
+pub const unreadable = "Your earlier work couldn't be read, so this is a fresh start."
+pub const refused = "This work isn't being kept, since the browser's storage is full or turned off."
+pub const displaced = "This work isn't being kept, since another tab has taken over. Move a dial or a post to keep it instead."
 
-// Five vast figure eights in the thickest slime, at Hurry, eat the whale in under a minute.
-pub fn set_greedy(tab: BrowserTab) {
-  tab.click("Figure eight")
-  for (dial, notch) in [("Knot size", "4"), ("Knots", "5"), ("Slime", "10")] {
-    tab.type(dial, notch)
-  }
+pub fn notices(tab: BrowserTab) -> List<Text> { tab.texts(css(".notices p")) }
 
-  tab.click("Hurry")
-}
-
-// Returns just as the last tile lands.
-pub fn finish_whale(tab: BrowserTab) {
-  set_greedy(tab)
-  expect becomes_true(60s, () => figures(tab)[2] == 1818 and tab.count(css(".drifting path")) == 0)
-}
-
-pub fn press_at(tab: BrowserTab, x: F64, y: F64) {
-  tab.point_at(css("#water"), x, y)
-  tab.pointer_down()
-  tab.pointer_up()
-}
-
-pub fn drag(tab: BrowserTab, from: (F64, F64), to: (F64, F64)) {
-  tab.point_at(css("#water"), from.0, from.1)
-  tab.pointer_down()
-  tab.point_at(css("#water"), to.0, to.1)
-  tab.pointer_up()
-}
-
-// The handle of a post, counting from 1.
-pub fn handle(number: Int) -> Text { css(".post:nth-child({number} of .post)") }
+// What the panel says about marks.
+pub fn said(tab: BrowserTab) -> Text { tab.texts(css(".planning p"))[0] }
 
 // What the panel says that the posts are set to.
 pub fn swing_shown(tab: BrowserTab) -> Text { tab.texts(css(".swing small"))[0] }
 
 // What the panel says of the ring that's picked out.
 pub fn ring_read(tab: BrowserTab) -> List<Text> { tab.texts(css(".reading dd")) }
+
+// What it says of a ring that was begun as the page first opens.
+pub const first_reading: List<Text> = [
+  "6 petals, 70% deep, 0% curl",
+  "Simple",
+  "4 of 10, 3.8 s from tail to head",
+]
 
 // The panel's figures for the picture, the animal and the floor.
 pub fn figures(tab: BrowserTab) -> List<Int> {
@@ -87,8 +64,28 @@ pub fn pieces(path: Str) -> List<List<Point>> {
   })
 }
 
+// Where each match of a selector has been moved to. The matches have to be siblings.
+pub fn places_of(tab: BrowserTab, selector: Str) -> List<Point> {
+  each_match(tab, selector).map(one => {
+    transform = tab.attribute(css(one), "transform") else ""
+    pieces(transform.replace("translate(", "M").replace(")", ""))[0][0]
+  })
+}
+
+pub fn post_places(tab: BrowserTab) -> List<Point> { places_of(tab, ".post") }
+
+// The number that each mark shows, and its place to the nearest unit.
+pub fn marks_shown(tab: BrowserTab) -> List<Text> {
+  (numbers, places) = (tab.texts(css(".mark")), places_of(tab, ".mark"))
+  List.filled_by(places.size, i => "{numbers[i]} at {places[i].x.round()}, {places[i].y.round()}")
+}
+
 pub fn dots_of(tab: BrowserTab, selector: Str) -> List<Point> {
   pieces(tab.attribute(css(selector), "d") else "").map(dot => dot[0])
+}
+
+pub fn are_round(dots: [Point], x: F64, y: F64) -> Bool {
+  dots.size > 100 and dots.all(dot => distance(dot, point(x, y)) < 150.0)
 }
 
 // About where each tile of a group is drawn.
@@ -123,4 +120,10 @@ pub fn colors_drawn(tab: BrowserTab) -> Map<Text, Int> {
   }
 
   counts
+}
+
+// Whether nothing at all is drawn over the mosaics. The cursor only shows while it has the focus.
+pub fn is_clear(tab: BrowserTab) -> Bool {
+  tab.count(css("#water > :not(.loosened, .floor-cursor:not(:focus))")) == 0
+    and tab.attribute(css(".loosened"), "d") == ""
 }
