@@ -3,11 +3,10 @@
 import ./keeper
 import ./mosaics/face
 import ./mosaics/whale
-import ./rules/floor { Ring }
 import ./rules/marks { Refusal }
 import ./rules/picture { Picture }
 import ./rules/posts { Post }
-import ./rules/rosette { Pattern }
+import ./rules/rosette { Pattern, Ring }
 import ./rules/scene { Scene }
 import ./rules/tile { Spot }
 import ./rules/tuning { Tuning }

@@ -5,7 +5,7 @@ import ../shapes/plane { Point, distance }
 import ../shapes/scatter { Scatter }
 import ./ground
 import ./marks { Marks, Refusal, is_clear_of, keeps_others }
-import ./rosette { Pattern, Rosette, Wreath }
+import ./rosette { Pattern, Ring, Rosette, Wreath }
 import ./tile { Spot, Stone }
 
 // The middles of two tiles are never closer than this.
@@ -29,9 +29,6 @@ pub data Spell { from: Size, pattern: Pattern }
 // How a visitor left the marks and Move on, once so many `rings` had been begun. They only matter
 // as a ring is begun, so however often they're changed, there's at most one of these to a ring.
 pub data Plan { rings: Size, marks: List<Point>, has_moved_on: Bool }
-
-// All the spots of a ring, filled or not, and the pattern that was set when it was begun.
-pub data Ring { spots: List<Spot>, pattern: Pattern }
 
 pub type Floor {
   settled: Size = 0,
@@ -263,10 +260,7 @@ pub fn Floor.set_mark(edit self, at: Point) -> Refusal? {
     identical(self, old self)
   }
 
-  var marks = @marks
-  if marks.set(at) is some(refusal) { return refusal }
-  if not @rings.all(ring => ring.spots.all(spot => is_clear_of(at, spot.at))) { return :near_spot }
-  @marks = marks
+  if @marks.set(at, @rings) is some(refusal) { return refusal }
   @record_plan()
   none
 }
@@ -290,7 +284,7 @@ pub fn Floor.move_mark(edit self, index: Int, to: Point) {
     and plan.rings == @rings.size
     and identical(plan.marks, @marks.places)
 
-  @marks.move(index, to, @rings.flat_map(ring => ring.spots.map(spot => spot.at)))
+  @marks.move(index, to, @rings)
   @record_plan()
 }
 

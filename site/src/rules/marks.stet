@@ -1,6 +1,7 @@
 // The places where a visitor has asked for rosettes to begin.
 import ../shapes/plane { Point, distance, toward }
 import ./ground
+import ./rosette { Ring }
 
 const most = 6
 
@@ -32,14 +33,20 @@ pub spec fn Marks.has_room_for(self, at: Point) -> Bool {
     and every other in @places { distance(other, at) >= 120.0 }
 }
 
-// Gives the reason if the mark isn't set. The floor has to see that no spot is in its clearing.
-pub fn Marks.set(edit self, at: Point) -> Refusal? {
-  claim (result is none) == (old self).has_room_for(at)
+// Whether no spot of any ring is within 60 units.
+spec fn is_bare(at: Point, rings: [Ring]) -> Bool {
+  every ring in rings {
+    every spot in ring.spots { distance(spot.at, at) >= 60.0 }
+  }
+}
+
+// Gives the reason if the mark isn't set.
+pub fn Marks.set(edit self, at: Point, rings: [Ring]) -> Refusal? {
+  claim (result is none) == ((old self).has_room_for(at) and is_bare(at, rings))
   claim if result is none { @places == old @places + [at] } else { identical(self, old self) }
 
   if @places.size >= most { return :too_many }
-  if not marking_ground.holds(at) { return :near_edge }
-  if not @places.all(other => distance(other, at) >= least_gap) { return :near_mark }
+  if @crowding(@places.size, at, rings) is some(refusal) { return refusal }
   @places.push(at)
   none
 }
@@ -58,44 +65,54 @@ pub spec fn keeps_others(before: [Point], after: [Point], index: Int) -> Bool {
 
 // Moves a mark to `to`, or else slides it round the spots and marks that are in its way. It stays
 // where it is if that would wedge it, or bring it no nearer.
-pub fn Marks.move(edit self, index: Int, to: Point, spots: [Point]) {
-  at = @room_near(index, to, spots) else return
+pub fn Marks.move(edit self, index: Int, to: Point, rings: [Ring]) {
+  at = @room_near(index, to, rings) else return
   if distance(at, to) <= distance(@places[index], to) { @places[index] = at }
 }
 
-fn Marks.room_near(self, index: Int, to: Point, spots: [Point]) -> Point? {
-  claim if result is some(at) { @fits(index, at, spots) }
-  claim if @fits(index, to, spots) { identical(result, some(to)) }
+fn Marks.room_near(self, index: Int, to: Point, rings: [Ring]) -> Point? {
+  claim if result is some(at) { @crowding(index, at, rings) is none }
+  claim if @crowding(index, to, rings) is none { identical(result, some(to)) }
 
-  if @fits(index, to, spots) { return to }
+  if @crowding(index, to, rings) is none { return to }
+  obstacles = @obstacles(index, rings)
   var at = marking_ground.nearest(to)
   for _ in 0..most_slides {
-    if @fits(index, at, spots) { return at }
-    at = marking_ground.nearest(@slid(index, at, spots))
+    if @crowding(index, at, rings) is none { return at }
+    at = marking_ground.nearest(slid(at, obstacles))
   }
 
   none
 }
 
-fn Marks.fits(self, index: Int, at: Point, spots: [Point]) -> Bool {
-  claim result == (@has_room_to_move(index, at) and spots.all(spot => is_clear_of(at, spot)))
+// Why the mark with this index has no room at a place, or none if it has. This decides for a new
+// mark and a moved one alike, and the first reason that applies is the one that the panel gives.
+fn Marks.crowding(self, index: Int, at: Point, rings: [Ring]) -> Refusal? {
+  claim (result is none) == (@has_room_to_move(index, at) and is_bare(at, rings))
 
+  if not marking_ground.holds(at) { return :near_edge }
   for i, other in @places {
     // The prover doesn't know that a distance is the same both ways, so it's from the earlier mark.
     gap = if i < index { distance(other, at) } else { distance(at, other) }
-    if i != index and not (gap >= least_gap) { return false }
+    if i != index and not (gap >= least_gap) { return :near_mark }
   }
 
-  marking_ground.holds(at) and spots.all(spot => is_clear_of(at, spot))
+  if not rings.all(ring => ring.spots.all(spot => is_clear_of(at, spot.at))) { return :near_spot }
+  none
 }
 
-// The nearest place that's just clear of whatever crowds `at` most.
-fn Marks.slid(self, index: Int, at: Point, spots: [Point]) -> Point {
-  var obstacles = spots.map(spot => (spot, clearing))
+// The spots and the other marks, each with how far this mark has to keep from it.
+fn Marks.obstacles(self, index: Int, rings: [Ring]) -> List<(Point, F64)> {
+  var obstacles = rings.flat_map(ring => ring.spots.map(spot => (spot.at, clearing)))
   for i, other in @places {
     if i != index { obstacles.push((other, least_gap)) }
   }
 
+  obstacles
+}
+
+// The nearest place that's just clear of whatever crowds `at` most.
+fn slid(at: Point, obstacles: [(Point, F64)]) -> Point {
   (worst, gap) = obstacles.min_by(((place, room)) => distance(place, at) - room) else return at
   worst + toward(worst, at) * (gap + 0.01)
 }

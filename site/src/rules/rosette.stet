@@ -58,6 +58,9 @@ pub fn Rosette.reach(self) -> F64 { @edge.radius + @edge.height + pitch }
 
 pub fn Rosette.is_finished(self) -> Bool { @rings >= petal_rings + ripple_rings }
 
+// All the spots of a ring, filled or not, and the pattern that was set when it was begun.
+pub data Ring { spots: List<Spot>, pattern: Pattern }
+
 // The spots of a ring that match one another: the same place on both sides of every petal.
 pub type Wreath = List<Spot>
 

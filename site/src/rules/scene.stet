@@ -4,10 +4,11 @@ import json { Json }
 import ../shapes/plane { Point, distance, is_angle }
 import ./body { Body }
 import ./engine { Engine, kept_pace, runs_add_up }
-import ./floor { Floor, Plan, Ring, Spell, keeps_rings }
+import ./floor { Floor, Plan, Spell, keeps_rings }
 import ./marks { Refusal, keeps_others }
 import ./picture { Picture }
 import ./pose { Sway, pose, turned }
+import ./rosette { Ring }
 import ./route { Route }
 import ./tile { Spot }
 import ./train { only_slid }

@@ -1,6 +1,6 @@
 // The ring that's being read: its tiles on the floor, and what made it in the panel.
 import icons { Icon }
-import ../rules/floor { Ring }
+import ../rules/rosette { Ring }
 import ../rules/tuning { thickest_slime }
 import ../world
 import ./dials
