@@ -1,10 +1,11 @@
 // What the visitor's pointer is doing on the seabed.
 import ./mosaics/whale
 import ./rules/ground
+import ./rules/marks { Mark }
 import ./rules/posts { Post }
 import ./shapes/curve
 import ./shapes/plane { Point, distance, point }
-import ./world { Mark }
+import ./world
 
 // A press this near to a post takes hold of it. A finger is given more room than a mouse.
 pub const mouse_reach = 36.0
@@ -33,11 +34,7 @@ pub fn is_pointing_at(place: Point) -> Bool {
 
 pub fn is_holding(piece: Piece) -> Bool { @grips.any(grip => grip.piece == piece) }
 
-// A mark may be used up while it's held.
-pub live is_dragging = @grips.any(grip => match grip.piece {
-  :post(_) => true
-  :mark(id) => world.index_of_mark(id) is not none
-})
+pub live is_dragging = not @grips.is_empty()
 
 // The event gives pixels on the screen, and the seabed may be drawn at any size.
 fn place_of(event: PointerEvent) -> Point {
@@ -121,11 +118,16 @@ pub fn release(event: PointerEvent) {
 // Lets go without removing anything.
 pub fn cancel(event: PointerEvent) { @grips.retain(grip => grip.pointer != event.id) }
 
-// The posts and marks fade once the floor is finished, even one that's being held.
+// A mark may be used up or cleared while it's held, and after Start over another may get its id.
+// The posts and marks all fade once the floor is finished.
 task let_go {
-  run while world.is_all_laid
+  restart on world.waiting_marks, world.is_all_laid
 
-  @grips.clear()
+  if world.is_all_laid { @grips.clear() }
+  @grips.retain(grip => match grip.piece {
+    :post(_) => true
+    :mark(id) => world.index_of_mark(id) is not none
+  })
 }
 
 pub fn leave() { @hovering = none }

@@ -28,13 +28,6 @@ pub var picked_ring: Ring? = none
 // Why the last press on the floor set no mark.
 pub var refusal: Refusal? = none
 
-// A mark's number changes when an earlier one goes, so whatever has hold of it goes by its id.
-pub data Mark { key id: Int, at: Point }
-
-// Marks are only used up from the front, so the last of these are the ids of those that wait.
-var mark_ids: List<Int> = []
-var next_mark_id = 0
-
 // The scene changes in every frame. These seldom do, so a view that reads them is seldom redrawn.
 pub live picture = @scene.picture
 pub live ledger = @scene.engine.ledger
@@ -43,11 +36,7 @@ pub live landed = @scene.landed()
 pub live is_finished = @scene.engine.is_finished()
 pub live is_all_laid = @landed == @ledger.total
 live floor = @scene.floor
-live marked_places = @scene.floor.marks.places
-
-pub live waiting_marks = List.filled_by(@marked_places.size, i => {
-  Mark { id: @mark_ids[@mark_ids.size - @marked_places.size + i], at: @marked_places[i] }
-})
+pub live waiting_marks = @scene.floor.marks.waiting
 
 pub live pattern = @tuning.pattern()
 
@@ -56,11 +45,6 @@ pub live can_be_lured = not @is_finished
 pub live pale_dots: List<Spot> = if @is_finished { [] } else { @floor.forecast(@pattern) }
 
 pub live body = @scene.body()
-
-fn add_mark_id() {
-  @mark_ids.push(@next_mark_id)
-  @next_mark_id += 1
-}
 
 // Gives none for a mark that has been used up or removed.
 pub fn index_of_mark(id: Int) -> Int? { @waiting_marks.find_where(mark => mark.id == id) }

@@ -37,10 +37,10 @@ test "the first rosette gets all its rings, and the next two begin on the marks 
   places = [point(250.0, 740.0), point(1000.0, 520.0)]
   var visit = marked_visit(places)
   expect run_until_begun(edit visit, Tuning {}, 2) == 8
-  expect visit.floor.marks.places == [places[1]]
+  expect visit.floor.marks.places() == [places[1]]
   while visit.landed() < 1818 { visit.advance(1000, Tuning {}) }
 
-  expect middles(visit.floor)[1..3] == places and visit.floor.marks.places == []
+  expect middles(visit.floor)[1..3] == places and visit.floor.marks.places() == []
   expect visit.engine.ledger.picture == [] and visit.engine.ledger.loads == []
 }
 
@@ -48,7 +48,7 @@ test "a mark that's been moved lays the floor that it would have if it had been 
   places = [point(200.0, 600.0), point(1000.0, 520.0)]
   var moved = marked_visit([point(250.0, 740.0), places[1]]), direct = marked_visit(places)
   moved.move_mark(0, places[0])
-  expect moved.floor.marks.places == places
+  expect moved.floor.marks.places() == places
   while moved.landed() < 1818 {
     moved.advance(1000, Tuning {})
     direct.advance(1000, Tuning {})

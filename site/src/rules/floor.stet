@@ -54,7 +54,7 @@ pub type Floor {
     every wreath in ring { is_on_floor(wreath) }
   }
   // No ring has a spot within 60 units of a waiting mark.
-  claim every ring in @rings { keeps_clear(ring.spots, @marks.places) }
+  claim every ring in @rings { keeps_clear(ring.spots, @marks.places()) }
   // Once a ring has been begun, neither its spots nor what it says ever change.
   claim every pub method { keeps_rings(old @rings, @rings) }
   // Only a tile's settling touches a gold dot, or begins a ring.
@@ -140,11 +140,11 @@ fn Floor.begin_ring(edit self, pattern: Pattern) -> List<Wreath> {
 
   // A new rosette begins on the first mark and uses it up. No other ring uses one.
   spec was_growing = old @growing(pattern.swing.aim) is not none
-  spec marked = old @marks.places
+  spec marked = old @marks.places()
   claim if was_growing or marked.is_empty() {
     identical(@marks, old @marks)
   } else {
-    @latest?.middle == marked[0] and @latest?.is_on_mark == true and @marks.places == marked[1..]
+    @latest?.middle == marked[0] and @latest?.is_on_mark == true and @marks.places() == marked[1..]
   }
 
   // Its last ring or Move on ends a rosette. Nothing else does while a mark waits, or if it began
@@ -166,7 +166,7 @@ fn Floor.begin_ring(edit self, pattern: Pattern) -> List<Wreath> {
 
   var ring = List<Wreath>()
   for wreath in rosette.grow(pattern) {
-    invariant every done in ring { keeps_clear(done, @marks.places) }
+    invariant every done in ring { keeps_clear(done, @marks.places()) }
 
     ring.push(@reserve(wreath, rosette))
   }
@@ -178,7 +178,7 @@ fn Floor.begin_ring(edit self, pattern: Pattern) -> List<Wreath> {
 
 // Takes those of the spots that are open, and gives them.
 fn Floor.reserve(edit self, spots: [Spot], rosette: Rosette) -> Wreath {
-  claim is_on_floor(result) and keeps_clear(result, @marks.places)
+  claim is_on_floor(result) and keeps_clear(result, @marks.places())
 
   var reserved = List<Spot>()
   for spot in spots {
@@ -198,7 +198,7 @@ fn Floor.is_open(self, at: Point, rosette: Rosette) -> Bool {
   is_in_own_clearing = rosette.is_on_mark and not is_clear_of(middle, at)
   ground.floor.holds(at)
     and @taken.has_room(at, elbow_room)
-    and @marks.places.all(mark => is_clear_of(mark, at))
+    and @marks.waiting.all(mark => is_clear_of(mark.at, at))
     and (is_in_own_clearing
       or @earlier.all(other => clearance(other, at) >= 0.0 or clearance(other, middle) < 0.0))
 }
@@ -208,14 +208,14 @@ fn clearance(rosette: Rosette, at: Point) -> F64 { distance(at, rosette.middle) 
 // The rosette that the next ring would go to.
 pub fn Floor.rosette_for(self, aim: Point) -> Rosette {
   if @growing(aim) is some(rosette) { return rosette }
-  if @marks.places.first() is some(mark) { return Rosette(mark, aim, is_on_mark: true) }
+  if @marks.waiting.first() is some(mark) { return Rosette(mark.at, aim, is_on_mark: true) }
   Rosette(@open_site(aim), aim)
 }
 
 // The latest rosette, unless it's finished, or the tail is to leave it.
 fn Floor.growing(self, aim: Point) -> Rosette? {
   latest = try @latest
-  is_held = latest.is_on_mark or not @marks.places.is_empty() or is_aimed_at(latest, aim)
+  is_held = latest.is_on_mark or not @marks.waiting.is_empty() or is_aimed_at(latest, aim)
   if is_held and not latest.is_finished() and not @has_moved_on { latest } else { none }
 }
 
@@ -255,7 +255,7 @@ pub fn Floor.set_mark(edit self, at: Point) -> Refusal? {
 
   claim (result is none) == (is_bare and (old @marks).has_room_for(at))
   claim if result is none {
-    @marks.places == old @marks.places + [at]
+    @marks.places() == old @marks.places() + [at]
   } else {
     identical(self, old self)
   }
@@ -266,30 +266,30 @@ pub fn Floor.set_mark(edit self, at: Point) -> Refusal? {
 }
 
 pub fn Floor.move_mark(edit self, index: Int, to: Point) {
-  require 0 <= index < @marks.places.size
-  claim keeps_others(old @marks.places, @marks.places, index)
+  require 0 <= index < @marks.waiting.size
+  claim keeps_others(old @marks.places(), @marks.places(), index)
 
   // It goes just where it's sent if there's room, and otherwise no further from there than it was.
   spec is_bare = every ring in old @rings {
     every spot in ring.spots { distance(spot.at, to) >= 60.0 }
   }
 
-  spec was = (old @marks.places)[index]
-  claim if is_bare and (old @marks).has_room_to_move(index, to) { @marks.places[index] == to }
-  claim identical(@marks.places[index], was)
-    or distance(@marks.places[index], to) <= distance(was, to)
+  spec was = (old @marks.places())[index]
+  claim if is_bare and (old @marks).has_room_to_move(index, to) { @marks.places()[index] == to }
+  claim identical(@marks.places()[index], was)
+    or distance(@marks.places()[index], to) <= distance(was, to)
 
   // The floor is laid again from its plans, so the latest has to have the marks as they're left.
   claim @plans.last() is some(plan)
     and plan.rings == @rings.size
-    and identical(plan.marks, @marks.places)
+    and identical(plan.marks, @marks.places())
 
   @marks.move(index, to, @rings)
   @record_plan()
 }
 
 pub fn Floor.remove_mark(edit self, index: Int) {
-  claim @marks.places == (old @marks.places)[..index] + (old @marks.places)[index + 1..]
+  claim @marks.places() == (old @marks.places())[..index] + (old @marks.places())[index + 1..]
 
   @marks.remove(index)
   @record_plan()
@@ -305,7 +305,7 @@ pub fn Floor.move_on(edit self) {
 
 fn Floor.record_plan(edit self) {
   if @plans.last()?.rings == @rings.size { _ = @plans.pop() }
-  @plans.push(Plan { rings: @rings.size, marks: @marks.places, has_moved_on: @has_moved_on })
+  @plans.push(Plan { rings: @rings.size, marks: @marks.places(), has_moved_on: @has_moved_on })
 }
 
 // The unfilled spots of the rings that have been begun. No change of pattern moves these.

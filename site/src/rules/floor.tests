@@ -144,6 +144,27 @@ pub fn middles(floor: Floor) -> List<Point> {
   found
 }
 
+// The same floor, with the ids that its marks would have if no others had ever been set.
+pub fn with_fresh_ids(floor: Floor) -> Floor {
+  var fresh = Floor { ..floor, marks: Marks() }
+  for at in floor.marks.places() { expect fresh.marks.set(at, []) is none }
+
+  fresh
+}
+
+test "a mark keeps its id as it's moved and as earlier ones go, and no id is given twice" {
+  var floor = Floor()
+  for x in [200.0, 600.0, 1000.0] { expect floor.set_mark(point(x, 600.0)) is none }
+
+  ids = floor.marks.waiting.map(mark => mark.id)
+  floor.remove_mark(2)
+  _ = floor.begin_ring(pattern_of(5, 50))
+  floor.move_mark(0, point(700.0, 700.0))
+  expect floor.set_mark(point(1000.0, 600.0)) is none
+  [moved, newest] = floor.marks.waiting else panic("two marks should wait")
+  expect Set.of(ids).size == 3 and moved.id == ids[1] and not ids.has(newest.id)
+}
+
 test "a mark is set right up to each limit, and refused just past it" {
   var floor = Floor()
   _ = floor.settle(:gold, pattern_of(5, 50))
@@ -179,7 +200,7 @@ test "a mark is moved right up to each limit, and no further" {
   ] {
     var trial = copy floor
     trial.move_mark(1, point(to.0, to.1))
-    places = trial.marks.places
+    places = trial.marks.places()
     expect distance(places[1], point(reached.0, reached.1)) < 1e-9
     expect places == [first, places[1], last]
   }
@@ -196,7 +217,7 @@ test "a mark that's drawn round a rosette, too near it, slides along the rim" {
   for degrees in 0..360 by 3 {
     to = aim + heading(F64(degrees) * tau / 360.0) * (reach + 20.0)
     floor.move_mark(0, to)
-    mark = floor.marks.places[0]
+    mark = floor.marks.places()[0]
     expect spots.all(spot => distance(spot.at, mark) >= 60.0) and distance(mark, to) < 41.0
   }
 }
@@ -212,7 +233,7 @@ test "a mark's rosette has its whole heart, however near an earlier one has grow
 
     expect floor.rings.all(ring => ring.spots.all(spot => distance(spot.at, mark) >= 60.0))
     heart = spots_of(floor.begin_ring(pattern))
-    expect heart.size == 7 and heart[6].at == mark and floor.marks.places == []
+    expect heart.size == 7 and heart[6].at == mark and floor.marks.places() == []
 
     // The next ring is in the clearing too, so it's as whole as one on an empty floor.
     var alone = Floor()
@@ -255,7 +276,7 @@ test "Move on with no mark begins a rosette on open floor, and with no rosette d
 test "a floor isn't laid from plans that no visitor could have made" {
   spells: List<Spell> = [Spell { from: 0, pattern: pattern_of(5, 50) }]
   sound = Plan { rings: 1, marks: [point(200.0, 600.0)], has_moved_on: false }
-  expect Floor.lay_again([:gold, :gold], spells, [sound])?.0.marks.places == sound.marks
+  expect Floor.lay_again([:gold, :gold], spells, [sound])?.0.marks.places() == sound.marks
   for plans in [
     List.filled(2, sound),
     [sound, Plan { ..sound, rings: 0 }],

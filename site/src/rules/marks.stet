@@ -16,21 +16,32 @@ const most_slides = 12
 
 pub type Refusal = too_many | near_edge | near_mark | near_spot | finished
 
+// A mark's number changes when an earlier one goes, so whatever has hold of it goes by its id. Ids
+// aren't kept between visits, and begin again on a new floor.
+pub data Mark { key id: Int, at: Point }
+
 // These are in the order that they were set.
-pub type Marks { pub readonly places: List<Point> }
-  claim @places.size <= 6
-  claim every at in @places { 106.0 <= at.x <= 1094.0 and 460.0 <= at.y <= 834.0 }
-  claim every later, at in @places {
-    every earlier in 0..later { distance(@places[earlier], at) >= 120.0 }
+pub type Marks { pub readonly waiting: List<Mark>, next_id: Int = 0 }
+  claim @waiting.size <= 6
+  claim every mark in @waiting { 106.0 <= mark.at.x <= 1094.0 and 460.0 <= mark.at.y <= 834.0 }
+  claim every later, mark in @waiting {
+    every earlier in 0..later { distance(@waiting[earlier].at, mark.at) >= 120.0 }
   }
 
-pub fn Marks.new() -> Marks { Marks { places: [] } }
+pub fn Marks.new() -> Marks { Marks { waiting: [] } }
+
+pub fn Marks.places(self) -> List<Point> {
+  claim result.size == @waiting.size
+  claim every i, mark in @waiting { identical(result[i], mark.at) }
+
+  @waiting.map(mark => mark.at)
+}
 
 pub spec fn Marks.has_room_for(self, at: Point) -> Bool {
-  @places.size < 6
+  @waiting.size < 6
     and 106.0 <= at.x <= 1094.0
     and 460.0 <= at.y <= 834.0
-    and every other in @places { distance(other, at) >= 120.0 }
+    and every other in @waiting { distance(other.at, at) >= 120.0 }
 }
 
 // Whether no spot of any ring is within 60 units.
@@ -43,18 +54,19 @@ spec fn is_bare(at: Point, rings: [Ring]) -> Bool {
 // Gives the reason if the mark isn't set.
 pub fn Marks.set(edit self, at: Point, rings: [Ring]) -> Refusal? {
   claim (result is none) == ((old self).has_room_for(at) and is_bare(at, rings))
-  claim if result is none { @places == old @places + [at] } else { identical(self, old self) }
+  claim if result is none { @places() == old @places() + [at] } else { identical(self, old self) }
 
-  if @places.size >= most { return :too_many }
-  if @crowding(@places.size, at, rings) is some(refusal) { return refusal }
-  @places.push(at)
+  if @waiting.size >= most { return :too_many }
+  if @crowding(@waiting.size, at, rings) is some(refusal) { return refusal }
+  @waiting.push(Mark { id: @next_id, at })
+  @next_id += 1
   none
 }
 
 pub spec fn Marks.has_room_to_move(self, index: Int, to: Point) -> Bool {
-  106.0 <= to.x <= 1094.0 and 460.0 <= to.y <= 834.0 and every i, other in @places {
-    (if i < index { distance(other, to) >= 120.0 })
-      and (if i > index { distance(to, other) >= 120.0 })
+  106.0 <= to.x <= 1094.0 and 460.0 <= to.y <= 834.0 and every i, other in @waiting {
+    (if i < index { distance(other.at, to) >= 120.0 })
+      and (if i > index { distance(to, other.at) >= 120.0 })
   }
 }
 
@@ -67,7 +79,7 @@ pub spec fn keeps_others(before: [Point], after: [Point], index: Int) -> Bool {
 // where it is if that would wedge it, or bring it no nearer.
 pub fn Marks.move(edit self, index: Int, to: Point, rings: [Ring]) {
   at = @room_near(index, to, rings) else return
-  if distance(at, to) <= distance(@places[index], to) { @places[index] = at }
+  if distance(at, to) <= distance(@waiting[index].at, to) { @waiting[index].at = at }
 }
 
 fn Marks.room_near(self, index: Int, to: Point, rings: [Ring]) -> Point? {
@@ -91,9 +103,9 @@ fn Marks.crowding(self, index: Int, at: Point, rings: [Ring]) -> Refusal? {
   claim (result is none) == (@has_room_to_move(index, at) and is_bare(at, rings))
 
   if not marking_ground.holds(at) { return :near_edge }
-  for i, other in @places {
+  for i, other in @waiting {
     // The prover doesn't know that a distance is the same both ways, so it's from the earlier mark.
-    gap = if i < index { distance(other, at) } else { distance(at, other) }
+    gap = if i < index { distance(other.at, at) } else { distance(at, other.at) }
     if i != index and not (gap >= least_gap) { return :near_mark }
   }
 
@@ -104,8 +116,8 @@ fn Marks.crowding(self, index: Int, at: Point, rings: [Ring]) -> Refusal? {
 // The spots and the other marks, each with how far this mark has to keep from it.
 fn Marks.obstacles(self, index: Int, rings: [Ring]) -> List<(Point, F64)> {
   var obstacles = rings.flat_map(ring => ring.spots.map(spot => (spot.at, clearing)))
-  for i, other in @places {
-    if i != index { obstacles.push((other, least_gap)) }
+  for i, other in @waiting {
+    if i != index { obstacles.push((other.at, least_gap)) }
   }
 
   obstacles
@@ -117,6 +129,6 @@ fn slid(at: Point, obstacles: [(Point, F64)]) -> Point {
   worst + toward(worst, at) * (gap + 0.01)
 }
 
-pub fn Marks.remove(edit self, index: Int) { _ = @places.remove(index) }
+pub fn Marks.remove(edit self, index: Int) { _ = @waiting.remove(index) }
 
 pub fn is_clear_of(mark: Point, spot: Point) -> Bool { distance(spot, mark) >= clearing }

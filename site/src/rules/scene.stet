@@ -201,7 +201,7 @@ pub fn Scene.set_mark(edit self, at: Point) -> Refusal? {
 }
 
 pub fn Scene.move_mark(edit self, index: Int, to: Point) {
-  claim keeps_others(old @floor.marks.places, @floor.marks.places, index)
+  claim keeps_others(old @floor.marks.places(), @floor.marks.places(), index)
 
   @floor.move_mark(index, to)
 }

@@ -2,7 +2,7 @@ import random
 import ../mosaics/whale
 import ../shapes/plane { Area, point, toward }
 import ./body { biggest_move }
-import ./floor { middles }
+import ./floor { middles, with_fresh_ids }
 import ./knot { Girth, Kind, Tie }
 import ./pose { expect_crossings }
 import ./posts { Post }
@@ -295,10 +295,12 @@ fn Scene.read_back(self) -> Scene {
   Scene.recall(@picture, memo) else panic("the scene should be recalled")
 }
 
-// A recalled scene differs only in the journeys of the tiles that had landed before the last.
+// A recalled scene differs only in the journeys of the tiles that had landed before the last, and
+// in its marks' ids.
 fn expect_same(recalled: Scene, scene: Scene) {
   recent = max(scene.landed() - Int(scene.landed() == scene.throws.size), 0)
-  expect Scene { ..recalled, throws: scene.throws } == scene
+  expect Scene { ..recalled, throws: scene.throws, floor: with_fresh_ids(recalled.floor) }
+    == Scene { ..scene, floor: with_fresh_ids(scene.floor) }
   expect recalled.throws.map(throw => throw.to) == scene.throws.map(throw => throw.to)
   expect recalled.throws[recent..] == scene.throws[recent..]
   expect recalled.landed() == scene.landed() and recalled.body() == scene.body()
@@ -360,7 +362,7 @@ fn move_any_mark(edit scene: Scene, edit waiting: List<Point>, edit rng: random.
   from = waiting.remove(index)
   to = from + point(rng.float() - 0.5, rng.float() - 0.5) * [30.0, 300.0, 1500.0][rng.below(3)]
   scene.move_mark(index, to)
-  at = scene.floor.marks.places[index]
+  at = scene.floor.marks.places()[index]
   expect (at == to) == may_mark(to, waiting, scene)
   expect may_mark(at, waiting, scene) and distance(at, to) <= distance(from, to)
   waiting.insert(index, at)
@@ -406,7 +408,7 @@ test "through random marks, moves and returns, marks are used in order and every
       used += 1
     }
 
-    expect scene.floor.marks.places == waiting
+    expect scene.floor.marks.places() == waiting
     for spot in scene.floor.rings[rings..].flat_map(ring => ring.spots) {
       expect waiting.all(mark => distance(spot.at, mark) >= 60.0)
     }

@@ -45,22 +45,19 @@ pub fn lure_to(place: Point) {
 
 pub fn set_mark(at: Point) {
   @refusal = @scene.set_mark(at)
-  if @refusal is not none { return }
-  add_mark_id()
-  note(:marks)
+  if @refusal is none { note(:marks) }
 }
 
 pub fn move_mark(id: Int, to: Point) {
   index = index_of_mark(id) else return
-  from = @marked_places[index]
+  from = @waiting_marks[index].at
   @scene.move_mark(index, to)
-  if @marked_places[index] != from { note(:marks) }
+  if @waiting_marks[index].at != from { note(:marks) }
 }
 
 pub fn remove_mark(id: Int) {
   index = index_of_mark(id) else return
   @scene.remove_mark(index)
-  @mark_ids.retain(other => other != id)
   note(:marks)
 }
 

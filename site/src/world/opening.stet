@@ -18,7 +18,6 @@ task open {
     @tuning = kept.tuning
     @pace = kept.pace
     @has_been_adjusted = kept.has_been_adjusted or kept.tuning != Tuning {}
-    for _ in 0..@marked_places.size { add_mark_id() }
   } else {
     @scene = opening_scene(whole)
     @was_unreadable = earlier is not none
