@@ -1,5 +1,5 @@
 import test_tabs { BoundingBox, BrowserTab, becomes_true, css, wait }
-import ./rules/body { Mark }
+import ./rules/body { Waypoint }
 import ./rules/crossings { gauss_code, simple_code }
 import ./shapes/plane { distance }
 import ./testing/driving { Adjustment, adjust, counts, finish_whale, handle, open_page, press_at }
@@ -53,8 +53,8 @@ test "the caption follows the strokes" {
 }
 
 // The body's joints, each with the turn at which the page paints the link that leads to it.
-fn painted_body(tab: BrowserTab) -> List<Mark> {
-  var joints = drawn_body(tab).map(at => Mark { at })
+fn painted_body(tab: BrowserTab) -> List<Waypoint> {
+  var joints = drawn_body(tab).map(at => Waypoint { at })
   for turn, flank in each_match(tab, ".stage .hagfish > .flank") {
     edge = pieces(tab.attribute(css(flank), "d") else "")[0]
     for i in 1..edge.size / 2 {

@@ -33,16 +33,18 @@ pub live picture = @scene.picture
 pub live ledger = @scene.engine.ledger
 pub live throws = @scene.throws
 pub live landed = @scene.landed()
-pub live is_finished = @scene.engine.is_finished()
-pub live is_all_laid = @landed == @ledger.total
 live floor = @scene.floor
 pub live waiting_marks = @scene.floor.marks.waiting
+
+// The last tile leaves the tail, drifts for a while, and then lands, which finishes the floor.
+pub live is_all_flicked = @scene.engine.is_all_flicked()
+pub live is_all_laid = @scene.is_all_laid()
 
 pub live pattern = @tuning.pattern()
 
 // The lure and the dots go once the last tile has been flicked.
-pub live can_be_lured = not @is_finished
-pub live pale_dots: List<Spot> = if @is_finished { [] } else { @floor.forecast(@pattern) }
+pub live can_be_lured = not @is_all_flicked
+pub live pale_dots: List<Spot> = if @is_all_flicked { [] } else { @floor.forecast(@pattern) }
 
 pub live body = @scene.body()
 

@@ -8,9 +8,9 @@ pub const length = link_count * link_length
 
 // A point of a track. Where a track crosses itself, the part with the greater `height` is on top.
 // `along` is how far from the head the track means this point to be.
-pub data Mark { at: Point, height: F64 = 0.0, along: F64 = 0.0 }
+pub data Waypoint { at: Point, height: F64 = 0.0, along: F64 = 0.0 }
 
-pub type Body { pub readonly joints: List<Mark> }
+pub type Body { pub readonly joints: List<Waypoint> }
   claim @joints.size == link_count + 1
   claim every i in 1..@joints.size { is_link(@joints[i - 1].at, @joints[i].at) }
 
@@ -20,10 +20,10 @@ spec fn is_link(a: Point, b: Point) -> Bool {
 }
 
 // Puts the head at the start of the track, and lays the links along it until they run out.
-pub fn Body.lay(track: [Mark]) -> Body {
+pub fn Body.lay(track: [Waypoint]) -> Body {
   require not track.is_empty(), track[0].at.x.abs() <= 1e5, track[0].at.y.abs() <= 1e5
 
-  var joints: List<Mark> = [track[0]], ahead = 0
+  var joints: List<Waypoint> = [track[0]], ahead = 0
   for i in 0..link_count {
     invariant joints[i].at.x.abs() <= 1e5 + 8.0 * F64(i)
     invariant joints[i].at.y.abs() <= 1e5 + 8.0 * F64(i)
@@ -34,7 +34,7 @@ pub fn Body.lay(track: [Mark]) -> Body {
     }
 
     goal = one_link_away(here, track[max(ahead - 1, 0)], track[ahead])
-    joints.push(Mark { ..goal, at: step(here, goal.at.x - here.x, goal.at.y - here.y) })
+    joints.push(Waypoint { ..goal, at: step(here, goal.at.x - here.x, goal.at.y - here.y) })
   }
 
   Body { joints }
@@ -71,7 +71,7 @@ fn unit(x: F64, y: F64) -> (F64, F64) {
 
 // The last place on the line through `near` and `far` that a link from `here` can reach. That's
 // beyond `far` if the track is too short, so the rest of the body lies straight.
-fn one_link_away(here: Point, near: Mark, far: Mark) -> Mark {
+fn one_link_away(here: Point, near: Waypoint, far: Waypoint) -> Waypoint {
   stride = far.at - near.at
   offset = near.at - here
   a = stride.dot(stride)
@@ -79,7 +79,7 @@ fn one_link_away(here: Point, near: Mark, far: Mark) -> Mark {
   b = offset.dot(stride)
   c = offset.dot(offset) - F64(link_length * link_length)
   part = (max(b * b - a * c, 0.0).sqrt() - b) / a
-  Mark {
+  Waypoint {
     at: near.at + stride * part,
     height: near.height + (far.height - near.height) * part,
     along: near.along + (far.along - near.along) * part,

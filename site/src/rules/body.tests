@@ -15,7 +15,7 @@ pub fn biggest_move(before: Body, after: Body) -> F64 {
   biggest
 }
 
-fn lay_on(points: [Point]) -> Body { Body.lay(points.map(at => Mark { at })) }
+fn lay_on(points: [Point]) -> Body { Body.lay(points.map(at => Waypoint { at })) }
 
 test "the body turns a corner, and ends where its length runs out" {
   body = lay_on([point(0.0, 0.0), point(600.0, 0.0), point(600.0, 5000.0)])

@@ -1,6 +1,6 @@
 // Reads the overs and unders off a drawn line, knowing nothing of how it was made.
 import ../shapes/plane { Point }
-import ./body { Mark }
+import ./body { Waypoint }
 
 // These are the Gauss codes that any table of knots gives for the trefoil and the figure eight.
 pub const simple_code = "O1 U2 O3 U1 O2 U3"
@@ -8,7 +8,7 @@ pub const eight_code = "O1 U2 O3 U4 O2 U1 O4 U3"
 
 // Follows the line, numbering each crossing when it's first met, and noting whether the line goes
 // over or under there.
-pub fn gauss_code(line: [Mark]) -> Text {
+pub fn gauss_code(line: [Waypoint]) -> Text {
   var numbers = Map<(Int, Int), Int>(), passes = List<Text>()
   for i in 1..line.size {
     for j in 1..line.size {

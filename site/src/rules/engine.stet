@@ -44,7 +44,10 @@ pub fn Engine.new(tiles: Size) -> Engine {
   Engine { ledger: Ledger(tiles), train: Train(:prying), worked: 0, strained_ms: 0 }
 }
 
-pub fn Engine.is_finished(self) -> Bool { @ledger.picture.is_empty() and @ledger.loads.is_empty() }
+// Whether the last tile has left the tail. It may still be adrift, until `Scene.is_all_laid`.
+pub fn Engine.is_all_flicked(self) -> Bool {
+  @ledger.picture.is_empty() and @ledger.loads.is_empty()
+}
 
 // The knot that's pressed against the picture, if any. The others wait while it works.
 pub fn Engine.braced(self) -> Knot? {

@@ -70,7 +70,7 @@ test "however it's tuned on the way, every tile ends up on the floor" (
     for _ in 0..Int(ticks) * 3 { engine.tick(Tuning { tie, knots, slime }) }
   }
 
-  _ = engine.run_until(greedy, it => it.is_finished() and it.train.knots.is_empty())
+  _ = engine.run_until(greedy, it => it.is_all_flicked() and it.train.knots.is_empty())
   expect engine.ledger.floor.sorted() == List.filled_by(90, tile => tile)
 }
 

@@ -2,7 +2,7 @@
 import json { Json }
 import ../shapes/curve
 import ../shapes/plane { point }
-import ./body { Mark }
+import ./body { Waypoint }
 
 // At its smallest, a knot is tied from `length` of body, and covers `span` of ground.
 pub table Kind | label: Str     | length: Int | span: Int {
@@ -80,14 +80,14 @@ const simple_shape = trace_diagram(simple_diagram)
 const eight_shape = trace_diagram(eight_diagram)
 
 // The knot at its smallest, lying along the x axis with its middle at 0. `along` runs from 0 to 1.
-pub fn Kind.shape(self) -> [Mark] {
+pub fn Kind.shape(self) -> [Waypoint] {
   match self {
     :simple => simple_shape
     :figure_eight => eight_shape
   }
 }
 
-fn trace_diagram(stops: [(F64, F64, Level)]) -> List<Mark> {
+fn trace_diagram(stops: [(F64, F64, Level)]) -> List<Waypoint> {
   steps = 5
   points = curve.through(stops.map(((x, y, _)) => point(x, y)), steps: steps)
   mileage = curve.mileage(points)
@@ -95,6 +95,6 @@ fn trace_diagram(stops: [(F64, F64, Level)]) -> List<Mark> {
     from = stops[i / steps].2.height
     to = stops[min(i / steps + 1, stops.size - 1)].2.height
     height = from + (to - from) * F64(i % steps) / F64(steps)
-    Mark { at: points[i], height, along: mileage[i] / mileage[mileage.size - 1] }
+    Waypoint { at: points[i], height, along: mileage[i] / mileage[mileage.size - 1] }
   })
 }

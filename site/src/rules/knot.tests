@@ -8,7 +8,7 @@ test "the simple knot is a trefoil, and the figure eight is a figure eight" {
 
 test "a knot's length and span are those of its shape" {
   for kind in Kind.all {
-    points = kind.shape().map(mark => mark.at)
+    points = kind.shape().map(waypoint => waypoint.at)
     expect curve.length(points).round() == F64(kind.length)
     expect points[points.size - 1] - points[0] == point(F64(kind.span), 0.0)
   }

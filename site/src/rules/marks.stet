@@ -14,7 +14,7 @@ const marking_ground = ground.floor.inset(clearing)
 // Sliding off one tile can bring a mark up against the next, so it may take several tries.
 const most_slides = 12
 
-pub type Refusal = too_many | near_edge | near_mark | near_spot | finished
+pub type Refusal = too_many | near_edge | near_mark | near_spot | all_laid
 
 // A mark's number changes when an earlier one goes, so whatever has hold of it goes by its id. Ids
 // aren't kept between visits, and begin again on a new floor.

@@ -4,7 +4,7 @@
 // crossings can't change. It's the body on either side of them that bends to meet it.
 import math { tau }
 import ../shapes/plane { Point, angle_of, ease, heading, point, turn_between }
-import ./body { Body, Mark }
+import ./body { Body, Waypoint }
 import ./knot { Tie }
 import ./route { Route }
 import ./train { Knot, fine }
@@ -110,8 +110,8 @@ fn Seat.route_angle(self, spine: Spine) -> F64 {
   angle_of(spine.at(@mile + @tie.span()) - spine.at(@mile))
 }
 
-fn splice(spine: Spine, seats: [Seat], tip: F64) -> List<Mark> {
-  var track = List<Mark>(), mile = -spacing, drawn_in = 0.0
+fn splice(spine: Spine, seats: [Seat], tip: F64) -> List<Waypoint> {
+  var track = List<Waypoint>(), mile = -spacing, drawn_in = 0.0
   for seat in seats {
     (length, span) = (F64(seat.tie.length()), seat.tie.span())
     if seat.mile + span < -spacing or seat.mile > tip + overrun { continue }
@@ -124,18 +124,18 @@ fn splice(spine: Spine, seats: [Seat], tip: F64) -> List<Mark> {
   track + plain_stretch(spine, seats, mile, tip + overrun, drawn_in)
 }
 
-fn knotted_stretch(spine: Spine, seat: Seat) -> List<Mark> {
-  seat.tie.kind.shape().map(mark => Mark {
-    at: seat.place(spine, mark.at * seat.tie.scale()),
-    height: seat.lift + 0.9 * mark.height,
-    along: seat.along + mark.along * F64(seat.tie.length()),
+fn knotted_stretch(spine: Spine, seat: Seat) -> List<Waypoint> {
+  seat.tie.kind.shape().map(waypoint => Waypoint {
+    at: seat.place(spine, waypoint.at * seat.tie.scale()),
+    height: seat.lift + 0.9 * waypoint.height,
+    along: seat.along + waypoint.along * F64(seat.tie.length()),
   })
 }
 
-fn plain_stretch(spine: Spine, seats: [Seat], from: F64, to: F64, drawn_in: F64) -> List<Mark> {
+fn plain_stretch(spine: Spine, seats: [Seat], from: F64, to: F64, drawn_in: F64) -> List<Waypoint> {
   List.filled_by(((to - from) / spacing).ceil().to_int_clamped(0, 10_000), i => {
     mile = from + F64(i) * spacing
-    Mark { at: bent_toward_knots(spine, seats, mile), along: mile + drawn_in }
+    Waypoint { at: bent_toward_knots(spine, seats, mile), along: mile + drawn_in }
   })
 }
 
@@ -154,18 +154,21 @@ fn bent_toward_knots(spine: Spine, seats: [Seat], mile: F64) -> Point {
 
 // Takes the kinks out of a track, by averaging each point with those around it. That fades away
 // toward the head, and toward the crossings of each knot, which are left just as they are.
-fn rounded(track: [Mark], seats: [Seat]) -> List<Mark> {
-  track.map(mark => {
-    var leeway = mark.along / 2.0
+fn rounded(track: [Waypoint], seats: [Seat]) -> List<Waypoint> {
+  track.map(waypoint => {
+    var leeway = waypoint.along / 2.0
     for seat in seats {
-      leeway = min(leeway, seat.distance_from_crossings(mark.along))
+      leeway = min(leeway, seat.distance_from_crossings(waypoint.along))
     }
 
-    if leeway <= 0.0 { return mark }
-    shift = average_near(track, mark.along, min(2.0 * leeway, rounding)) - mark.at
+    if leeway <= 0.0 { return waypoint }
+    shift = average_near(track, waypoint.along, min(2.0 * leeway, rounding)) - waypoint.at
 
     // On a hairpin, the whole shift would drag a knot's end back across one of its loops.
-    Mark { ..mark, at: mark.at + shift.normalize_or_zero() * min(shift.length(), leeway / 2.0) }
+    Waypoint {
+      ..waypoint,
+      at: waypoint.at + shift.normalize_or_zero() * min(shift.length(), leeway / 2.0),
+    }
   })
 }
 
@@ -174,23 +177,23 @@ fn Seat.distance_from_crossings(self, along: F64) -> F64 {
   (along - @along - half).abs() - half + stub
 }
 
-fn average_near(track: [Mark], along: F64, reach: F64) -> Point {
+fn average_near(track: [Waypoint], along: F64, reach: F64) -> Point {
   var sum = point(0.0, 0.0)
-  for i in -4..=4 { sum += mark_at(track, along + reach * F64(i) / 4.0).at }
+  for i in -4..=4 { sum += waypoint_at(track, along + reach * F64(i) / 4.0).at }
 
   sum / 9.0
 }
 
-fn mark_at(track: [Mark], along: F64) -> Mark {
-  next = track.partition_point(mark => mark.along <= along).clamp(1, track.size - 1)
+fn waypoint_at(track: [Waypoint], along: F64) -> Waypoint {
+  next = track.partition_point(waypoint => waypoint.along <= along).clamp(1, track.size - 1)
   (before, after) = (track[next - 1], track[next])
   at = before.at.mix(after.at, (along - before.along) / (after.along - before.along))
-  Mark { at, height: after.height, along }
+  Waypoint { at, height: after.height, along }
 }
 
 // Cuts off whatever has slid past the head, which may leave the head partway through a knot.
-fn from_head(track: [Mark]) -> List<Mark> {
-  var kept = track.filter(mark => mark.along > 0.0)
-  kept.insert(0, mark_at(track, 0.0))
+fn from_head(track: [Waypoint]) -> List<Waypoint> {
+  var kept = track.filter(waypoint => waypoint.along > 0.0)
+  kept.insert(0, waypoint_at(track, 0.0))
   kept
 }

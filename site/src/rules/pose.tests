@@ -22,7 +22,7 @@ pub fn code_for(kind: Kind) -> Str {
 
 // Checks a knot's overs and unders on the body's line. A knot that's partly off one end has to have
 // just the crossings of the part that's on. Either will do for one that's right at the end.
-pub fn expect_crossings(line: [Mark], knot: Knot) {
+pub fn expect_crossings(line: [Waypoint], knot: Knot) {
   (from, to) = (F64(knot.start / fine), F64(knot.end() / fine))
   tip = line[line.size - 1].along
   code = gauss_code(line.filter(joint => from <= joint.along <= to))
@@ -33,7 +33,8 @@ pub fn expect_crossings(line: [Mark], knot: Knot) {
 
   allowed = [-9.0, 0.0, 9.0].map(slack => {
     gauss_code(
-      knot.tie.kind.shape().filter(mark => slack <= from + mark.along * (to - from) <= tip - slack)
+      knot.tie.kind.shape()
+        .filter(waypoint => slack <= from + waypoint.along * (to - from) <= tip - slack)
     )
   })
 

@@ -195,9 +195,13 @@ pub fn Scene.landed(self) -> Int {
   @throws.partition_point(throw => throw.lands_ms <= @now_ms)
 }
 
+// Whether the last tile has landed, which finishes the floor. That's a second or more after
+// `Engine.is_all_flicked`.
+pub fn Scene.is_all_laid(self) -> Bool { @landed() == @engine.ledger.total }
+
 // Gives the reason if the mark isn't set.
 pub fn Scene.set_mark(edit self, at: Point) -> Refusal? {
-  if @landed() == @engine.ledger.total { :finished } else { @floor.set_mark(at) }
+  if @is_all_laid() { :all_laid } else { @floor.set_mark(at) }
 }
 
 pub fn Scene.move_mark(edit self, index: Int, to: Point) {

@@ -415,7 +415,7 @@ test "through random marks, moves and returns, marks are used in order and every
   }
 
   expect scene.landed() == 1818 and used > 6
-  expect scene.set_mark(point(600.0, 650.0)) == :finished
+  expect scene.set_mark(point(600.0, 650.0)) == :all_laid
   expect_same(scene.read_back(), scene)
   for i, throw in scene.throws {
     expect scene.throws[..i].all(other => distance(other.to.at, throw.to.at) >= 8.5)

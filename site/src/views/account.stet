@@ -23,7 +23,7 @@ pub view Account() {
 }
 
 fn describe(engine: Engine) -> Literal {
-  if engine.is_finished() { return "The whale is gone. She was awake all along." }
+  if engine.is_all_flicked() { return "The whale is gone. She was awake all along." }
   if engine.braced() is not none { return "A knot braces against the picture." }
   match engine.train.stroke {
     :prying => "A knot climbs from the tail."

@@ -1,4 +1,4 @@
-import ../rules/body { Mark }
+import ../rules/body { Waypoint }
 import ../rules/crossings { gauss_code }
 import ../rules/knot { Tie }
 import ../rules/pose { Sway, code_for, expect_crossings, parade, pose, route_round }
@@ -8,8 +8,8 @@ import ../rules/train { Knot, Stroke, fine }
 import ../shapes/plane { point }
 
 // Here a joint's height is the turn at which the link that leads to it is painted.
-fn as_painted(animal: Body) -> List<Mark> {
-  var painted = animal.joints.map(joint => Mark { ..joint, height: -1.0 })
+fn as_painted(animal: Body) -> List<Waypoint> {
+  var painted = animal.joints.map(joint => Waypoint { ..joint, height: -1.0 })
   for turn, strand in strands(animal) {
     for joint in strand.from + 1..=strand.to { painted[joint].height = F64(turn) }
   }

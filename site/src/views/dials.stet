@@ -1,5 +1,5 @@
 // The controls for the knots and the slime, and what the posts are set to.
-import ../rules/body { Body, Mark }
+import ../rules/body { Body, Waypoint }
 import ../rules/knot { Girth, Kind, Tie }
 import ../rules/tuning { KnotCount, Slime, Tuning, speed }
 import ../shapes/plane { point }
@@ -70,9 +70,9 @@ view KindChoice(kind: Kind) {
 
 // A straight hagfish with one knot in it, whose ends are out of the picture.
 fn sample(kind: Kind) -> Body {
-  var track: List<Mark> = [Mark { at: point(-200.0, 0.0) }]
+  var track: List<Waypoint> = [Waypoint { at: point(-200.0, 0.0) }]
   track.extend(kind.shape())
-  track.push(Mark { at: point(200.0, 0.0) })
+  track.push(Waypoint { at: point(200.0, 0.0) })
   Body.lay(track)
 }
 

@@ -18,7 +18,7 @@ fn second_catch(tab: BrowserTab) -> Int {
 }
 
 fn crossings_drawn(tab: BrowserTab) -> Int {
-  gauss_code(drawn_body(tab).map(at => Mark { at })).words().list().size / 2
+  gauss_code(drawn_body(tab).map(at => Waypoint { at })).words().list().size / 2
 }
 
 test "the smallest simple knot pops one tile" {

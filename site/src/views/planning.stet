@@ -27,7 +27,7 @@ table reason(refusal: Refusal) -> Str {
   :near_edge => "That's too near an edge of the floor for a mark."
   :near_mark => "That's too near another mark."
   :near_spot => "That's too near a tile or a gold dot for a mark."
-  :finished  => "The floor is finished, so no more marks can be set."
+  :all_laid  => "The floor is finished, so no more marks can be set."
 }
 
 fn advice() -> Text {

@@ -12,7 +12,7 @@ import ./tiles { Tiles }
 pub view PickedOut(ring: Ring) {
   live thrown = throws_into(ring)
 
-  if not world.is_finished {
+  if not world.is_all_flicked {
     <path class="picked-spots" d={ink.dots(ring.spots.map(it => it.at))}/>
   }
   <Tiles class="picked" patches={landed_patches(@thrown)}/>

@@ -20,7 +20,7 @@ pub view Stage() {
       <mosaics.Whale/>
     </Layer>
     <Layer aria-hidden="true">
-      if not world.is_finished { <moorings.Forecast/> }
+      if not world.is_all_flicked { <moorings.Forecast/> }
     </Layer>
     <Layer aria-hidden="true" class.dimmed={world.picked_ring is not none}>
       <mosaics.Settled/>
