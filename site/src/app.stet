@@ -4,8 +4,8 @@ import ./rules/scene { Scene }
 import ./views/account { Account }
 import ./views/buttons { Buttons }
 import ./views/dials { Dials }
+import ./views/marks { Planning }
 import ./views/notices { Notices }
-import ./views/planning { Planning }
 import ./views/ring { Reading }
 import ./views/stage { Stage }
 import ./world

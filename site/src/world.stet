@@ -45,6 +45,7 @@ pub live pattern = @tuning.pattern()
 // The lure and the dots go once the last tile has been flicked.
 pub live can_be_lured = not @is_all_flicked
 pub live pale_dots: List<Spot> = if @is_all_flicked { [] } else { @floor.forecast(@pattern) }
+pub live gold_dots: List<Spot> = if @is_all_flicked { [] } else { @floor.promised() }
 
 pub live body = @scene.body()
 

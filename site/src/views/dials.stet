@@ -5,23 +5,18 @@ import ../rules/tuning { KnotCount, Slime, Tuning, speed }
 import ../shapes/plane { point }
 import ../world
 import ./hagfish { Hagfish }
-import ./moorings
+import ./wording
 
 live tie = world.tuning.tie
 
 fn set_tie(tie: Tie) { world.retune(Tuning { ..world.tuning, tie }) }
-
-pub fn climbing_time(slime: Slime) -> Text {
-  seconds = F64(body.length) / F64(speed(slime))
-  "{seconds.to_fixed(1)} s from tail to head"
-}
 
 pub view Dials() {
   live has_older_knots =
     world.scene.engine.train.knots.any(knot => knot.tie != @tie and not knot.is_off())
 
   <section class="dials" aria-label="Tuning">
-    <p class="swing">"Posts" <small>{moorings.effects(world.pattern.swing)}</small></p>
+    <p class="swing">"Posts" <small>{wording.effects(world.pattern.swing)}</small></p>
     <fieldset>
       <legend>
         "Knot"
@@ -45,7 +40,7 @@ pub view Dials() {
     />
     <Dial
       name="Slime"
-      reading={climbing_time(world.tuning.slime)}
+      reading={wording.climbing_time(world.tuning.slime)}
       notch={world.tuning.slime}
       notches={tuning.thickest_slime}
       on.turn={world.retune(Tuning { ..world.tuning, slime: value })}

@@ -3,10 +3,9 @@ import icons { Icon }
 import ../rules/rosette { Ring }
 import ../rules/tuning { thickest_slime }
 import ../world
-import ./dials
 import ./ink { Patch }
-import ./moorings
 import ./tiles { Tiles }
+import ./wording
 
 // The rest of the floor is dimmed, and these are drawn over it. Tiles join them as they land.
 pub view PickedOut(ring: Ring) {
@@ -45,11 +44,11 @@ pub view Reading() {
       </button>
       <dl>
         <dt>"Posts"</dt>
-        <dd>{moorings.effects(pattern.swing)}</dd>
+        <dd>{wording.effects(pattern.swing)}</dd>
         <dt>"Knot"</dt>
         <dd>{pattern.kind().label}</dd>
         <dt>"Slime"</dt>
-        <dd>"{pattern.slime()} of {thickest_slime}, {dials.climbing_time(pattern.slime())}"</dd>
+        <dd>"{pattern.slime()} of {thickest_slime}, {wording.climbing_time(pattern.slime())}"</dd>
       </dl>
     }
   </div>

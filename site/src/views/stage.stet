@@ -3,10 +3,13 @@ import ../hand
 import ../rules/ground
 import ../world
 import ./cargo
+import ./cursor
+import ./dots
 import ./hagfish { Hagfish }
-import ./moorings
+import ./lure
+import ./marks
 import ./mosaics
-import ./planning
+import ./posts
 import ./ring
 
 // This is a little longer than the fade in stage.css.
@@ -20,7 +23,7 @@ pub view Stage() {
       <mosaics.Whale/>
     </Layer>
     <Layer aria-hidden="true">
-      if not world.is_all_flicked { <moorings.Forecast/> }
+      if not world.is_all_flicked { <dots.Dots/> }
     </Layer>
     <Layer aria-hidden="true" class.dimmed={world.picked_ring is not none}>
       <mosaics.Settled/>
@@ -42,18 +45,18 @@ pub view Stage() {
       on.pointerleave={hand.leave()}
     >
       <cargo.Loosened/>
-      <moorings.Lure/>
+      <lure.Lure/>
       <UntilAllLaid>
-        <moorings.Stumps/>
+        <posts.Stumps/>
         <Hagfish body={world.body} slime={world.tuning.slime}/>
         <cargo.Carried/>
         <cargo.Drifting/>
-        <planning.Marks/>
-        <moorings.Handles/>
-        <moorings.LureHandle/>
-        <moorings.MarkHandles/>
+        <marks.Marks/>
+        <posts.PostHandles/>
+        <lure.LureHandle/>
+        <marks.MarkHandles/>
       </UntilAllLaid>
-      <moorings.FloorCursor/>
+      <cursor.FloorCursor/>
     </Layer>
   </div>
 }

@@ -1,8 +1,10 @@
-// The marks on the floor, and the part of the panel that goes with them.
+// The marks on the floor, their handles, and the part of the panel that goes with them.
 import icons { Icon }
 import ../hand
+import ../keys { finely_nudged }
 import ../rules/marks { Refusal }
 import ../world
+import ./handles { KeyHandle }
 import ./ink
 
 // These are over the hagfish, which may be paused on one, so they're hollow to hide little of it.
@@ -20,6 +22,27 @@ pub view Marks() {
       <text>{i + 1}</text>
     </g>
   }
+}
+
+// These do for the keyboard what dragging a mark does. They're apart from the marks' drawing, which
+// has to be under the posts' handles but comes after them in the order of Tab.
+pub view MarkHandles() {
+  for i, mark in world.waiting_marks {
+    <KeyHandle
+      class="mark-handle"
+      at={mark.at}
+      tabindex={handles.tab_stop}
+      aria-label="Mark {i + 1}. The arrow keys move it, finely with Shift."
+      on.keydown={nudge_mark(mark.id, event)}
+    >
+      <circle r="34"/>
+    </KeyHandle>
+  }
+}
+
+fn nudge_mark(id: Int, event: KeyEvent) {
+  mark = world.waiting_marks.first_where(it => it.id == id) else return
+  if finely_nudged(mark.at, event) is some(to) { world.move_mark(id, to) }
 }
 
 table reason(refusal: Refusal) -> Str {
