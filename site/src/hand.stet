@@ -1,7 +1,7 @@
 // What the visitor's pointer is doing on the seabed.
 import ./mosaics/whale
+import ./presses
 import ./rules/ground
-import ./rules/marks { Mark }
 import ./rules/posts { Post }
 import ./shapes/curve
 import ./shapes/plane { Point, distance, point }
@@ -10,9 +10,6 @@ import ./world
 // A press this near to a post takes hold of it. A finger is given more room than a mouse.
 pub const mouse_reach = 36.0
 const finger_reach = 72.0
-
-// A press on a mark removes it, so it has to be nearer.
-const mark_share = 0.7
 
 // A press becomes a drag once the pointer has been more than this many pixels from where it began.
 const press_slack = 6.0
@@ -57,45 +54,19 @@ pub fn press(event: PointerEvent) {
   post_near = places.find_where(place => distance(place, at) <= reach and not world.is_all_laid)
   if post_near is some(post) {
     take_hold(event, :post(post), places[post])
-  } else if mark_near(at, reach) is some(mark) {
+  } else if presses.mark_near(at, reach) is some(mark) {
     take_hold(event, :mark(mark.id), mark.at)
   } else if curve.encloses(whale.outline, at) {
     world.lure_to(at)
   } else {
-    press_floor(at)
+    presses.press_floor(at)
   }
-}
-
-// The keyboard's cursor passes under posts, and can't drag, so it removes a mark at once.
-pub fn press_by_key(at: Point) {
-  if mark_near(at, mouse_reach) is some(mark) {
-    world.remove_mark(mark.id)
-  } else {
-    press_floor(at)
-  }
-}
-
-fn mark_near(at: Point, reach: F64) -> Mark? {
-  if world.is_all_laid { return none }
-  world.waiting_marks.first_where(mark => distance(mark.at, at) <= reach * mark_share)
 }
 
 fn take_hold(event: PointerEvent, piece: Piece, middle: Point) {
   if is_holding(piece) { return }
   offset = middle - place_of(event)
   @grips.push(Grip { pointer: event.id, piece, offset, first_pixel: pixel_of(event) })
-}
-
-// A press that has missed the marks goes to a tile, and then bare floor. The panel may have been
-// scrolled past its answer, which has to be shown even if it's the same as the last.
-fn press_floor(at: Point) {
-  if world.scene.ring_near(at) is some(ring) {
-    world.pick(ring)
-    Window.scroll_into_view("reading")
-  } else if ground.floor.holds(at) {
-    world.set_mark(at)
-    if world.refusal is not none { Window.scroll_into_view("planning") }
-  }
 }
 
 pub fn move(event: PointerEvent) {

@@ -1,8 +1,10 @@
 // The keyboard's cursor on the floor.
 import ../hand
 import ../keys { finely_nudged }
+import ../presses
 import ../rules/ground
-import ../shapes/plane { point }
+import ../shapes/plane { Point, point }
+import ../world
 import ./handles { KeyHandle, Label }
 
 // This does for the keyboard what a press on the floor does. It stays once the floor is finished,
@@ -17,7 +19,7 @@ pub view FloorCursor() {
       event.prevent_default()
 
       // A key that's held would set a mark and remove it by turns.
-      if not event.repeat { hand.press_by_key(@at) }
+      if not event.repeat { press(@at) }
     }
   }
 
@@ -32,4 +34,13 @@ pub view FloorCursor() {
     <path d="M-32 0h14M32 0h-14M0-32v14M0 32v-14"/>
     <Label y="52">"Enter to press"</Label>
   </KeyHandle>
+}
+
+// The cursor passes under posts, and can't drag, so it removes a mark at once.
+fn press(at: Point) {
+  if presses.mark_near(at, hand.mouse_reach) is some(mark) {
+    world.remove_mark(mark.id)
+  } else {
+    presses.press_floor(at)
+  }
 }

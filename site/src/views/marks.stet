@@ -2,6 +2,7 @@
 import icons { Icon }
 import ../hand
 import ../keys { finely_nudged }
+import ../presses
 import ../rules/marks { Refusal }
 import ../world
 import ./handles { KeyHandle }
@@ -63,6 +64,13 @@ fn advice() -> Text {
 }
 
 pub view Planning() {
+  task show_refusal {
+    run while presses.refusals > 0
+    restart on presses.refusals
+
+    Window.scroll_into_view("planning")
+  }
+
   <section id="planning" class="planning" aria-label="Marks">
     <p role="status" class.refused={world.refusal is not none}>
       if world.refusal is some(refusal) { {reason(refusal)} } else { {advice()} }

@@ -1,5 +1,6 @@
 // The ring that's being read: its tiles on the floor, and what made it in the panel.
 import icons { Icon }
+import ../presses
 import ../rules/rosette { Ring }
 import ../rules/tuning { thickest_slime }
 import ../world
@@ -33,6 +34,13 @@ fn landed_patches(throws: [Int]) -> List<Patch> {
 
 // This is there even when it's empty, so that a screen reader hears what's added to it.
 pub view Reading() {
+  task show_reading {
+    run while presses.readings > 0
+    restart on presses.readings
+
+    Window.scroll_into_view("reading")
+  }
+
   <div id="reading" class="reading" role="status" tabindex="-1">
     if world.picked_ring?.pattern is some(pattern) {
       <h2>"This ring"</h2>
