@@ -10,6 +10,7 @@ import ./mosaics
 
 pub fn svg_file() -> Text {
   left = world.ledger.unshed().map(tile => world.picture.tiles[tile])
+  thrown = List.filled_by(world.throws.size, i => i)
   iris = """
     <circle cx="{face.eyes[0].x}" cy="{face.eyes[0].y}" r="{face.iris_radius}"/>
     {paths(ink.at_home(face.lay_iris()))}
@@ -26,7 +27,7 @@ pub fn svg_file() -> Text {
     <path d="{ink.dots(left.map(tile => tile.home.at))}" stroke="{mosaics.dark_mortar}"
       stroke-width="{2.0 * whale.mortar_reach}" stroke-linecap="round"/>
     <g id="whale">{paths(ink.at_home(left))}</g>
-    <g id="floor">{paths(mosaics.settled_patches(0, world.throws.size))}</g>
+    <g id="floor">{paths(mosaics.settled_patches(thrown))}</g>
     </svg>
     """
 }

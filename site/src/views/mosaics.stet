@@ -57,12 +57,13 @@ pub view Settled() {
 }
 
 view Batch(from: Int, to: Int) {
-  <Tiles class="settled" patches={settled_patches(from, to)}/>
+  <Tiles class="settled" patches={settled_patches(List.filled_by(to - from, i => from + i))}/>
 }
 
-pub fn settled_patches(from: Int, to: Int) -> List<Patch> {
+// The tiles of these throws, each on its spot.
+pub fn settled_patches(throws: [Int]) -> List<Patch> {
   var patches = List<Patch>()
-  for i in from..to {
+  for i in throws {
     ink.add_tile(edit patches, world.picture.tiles[world.ledger.floor[i]], world.throws[i].to)
   }
 

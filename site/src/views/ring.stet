@@ -4,7 +4,8 @@ import ../presses
 import ../rules/rosette { Ring }
 import ../rules/tuning { thickest_slime }
 import ../world
-import ./ink { Patch }
+import ./ink
+import ./mosaics
 import ./tiles { Tiles }
 import ./wording
 
@@ -15,21 +16,11 @@ pub view PickedOut(ring: Ring) {
   if not world.is_all_flicked {
     <path class="picked-spots" d={ink.dots(ring.spots.map(it => it.at))}/>
   }
-  <Tiles class="picked" patches={landed_patches(@thrown)}/>
+  <Tiles class="picked" patches={mosaics.settled_patches(@thrown.filter(i => i < world.landed))}/>
 }
 
 fn throws_into(ring: Ring) -> List<Int> {
   ring.spots.filter_map(spot => world.throws.find_where(throw => throw.to == spot))
-}
-
-fn landed_patches(throws: [Int]) -> List<Patch> {
-  var patches = List<Patch>()
-  for i in throws {
-    if i >= world.landed { continue }
-    ink.add_tile(edit patches, world.picture.tiles[world.ledger.floor[i]], world.throws[i].to)
-  }
-
-  patches
 }
 
 // This is there even when it's empty, so that a screen reader hears what's added to it.
