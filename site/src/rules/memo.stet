@@ -21,8 +21,6 @@ pub data Memo is Json {
   sweep: F64,
 }
 
-pub data Journey { from: Point, rank: Int, thrown_ms: Int, lands_ms: Int }
-
 // No page runs for 30,000 years, so a time beyond this is damaged.
 const latest_ms = 1_000_000_000_000_000
 
@@ -35,9 +33,7 @@ pub fn Scene.memo(self) -> Memo {
     spells: @floor.spells,
     plans: @floor.plans,
     fingerprint: fingerprint(@engine.ledger.floor, @throws),
-    journeys: recent.map(it => {
-      Journey { from: it.from, rank: it.rank, thrown_ms: it.thrown_ms, lands_ms: it.lands_ms }
-    }),
+    journeys: recent.map(throw => throw.journey),
     now_ms: @now_ms,
     pried_ms: @pried_ms,
     site: @site,
@@ -70,15 +66,10 @@ pub fn Scene.recall(picture: Picture, memo: Memo) -> Scene? {
   stones = laid.map(tile => picture.tiles[tile].stone)
   (floor, spots) = try Floor.lay_again(stones, memo.spells, memo.plans)
 
-  // The tiles whose journeys are over are taken to have landed before the scene began.
   over = laid.size - memo.journeys.size
-  throws = List.filled_by(laid.size, i => {
-    if i < over {
-      Throw { from: spots[i].at, rank: 0, to: spots[i], thrown_ms: -over - 1, lands_ms: i - over }
-    } else {
-      Journey { from, rank, thrown_ms, lands_ms } = memo.journeys[i - over]
-      Throw { from, rank, to: spots[i], thrown_ms, lands_ms }
-    }
+  throws = List.filled_by(laid.size, i => Throw {
+    to: spots[i],
+    journey: if i < over { long_ago(spots[i], i, over) } else { memo.journeys[i - over] },
   })
 
   if fingerprint(laid, throws) != memo.fingerprint { return none }
@@ -97,6 +88,13 @@ pub fn Scene.recall(picture: Picture, memo: Memo) -> Scene? {
   }
 }
 
+// Stands in for journey `i` of the `count` that were over, and so weren't kept. Tiles have to land
+// in order, and before any whose journey was kept. No kept time is below 0, so these land a
+// millisecond apart, from -count up to -1, and are all thrown just before the first of them lands.
+fn long_ago(spot: Spot, i: Int, count: Int) -> Journey {
+  Journey { from: spot.at, rank: 0, thrown_ms: -count - 1, lands_ms: i - count }
+}
+
 // A scene that comes back has each tile and knot where it was, and no time has passed. A tile that
 // had landed isn't adrift again.
 pub proof fn comes_back(scene: Scene) {
@@ -104,7 +102,7 @@ pub proof fn comes_back(scene: Scene) {
     identical(back.engine, scene.engine)
       and back.now_ms == scene.now_ms
       and every i, throw in scene.throws {
-        (back.throws[i].lands_ms <= back.now_ms) == (throw.lands_ms <= scene.now_ms)
+        (back.throws[i].journey.lands_ms <= back.now_ms) == (throw.journey.lands_ms <= scene.now_ms)
       }
   }
 }

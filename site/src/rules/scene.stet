@@ -30,8 +30,11 @@ const sweep_speed = 60.0
 // A press this near to a tile that has landed picks out its ring.
 const reading_reach = 30.0
 
-// A tile's journey from the tail's tip to the floor. `rank` is its place in its load.
-pub data Throw { from: Point, rank: Int, to: Spot, thrown_ms: Int, lands_ms: Int }
+// A tile's way down from the tail's tip. `rank` is its place in its load.
+pub data Journey { from: Point, rank: Int, thrown_ms: Int, lands_ms: Int }
+
+// A tile that has been flicked. Its spot is apart from its journey, since spots aren't kept.
+pub data Throw { to: Spot, journey: Journey }
 
 pub type Scene {
   pub readonly picture: Picture,
@@ -57,7 +60,9 @@ pub type Scene {
   claim @throws.size == @engine.ledger.floor.size
   claim every throw in @throws { ground.floor.holds(throw.to.at) }
   // Tiles land in the order that they were thrown, which `landed` relies on.
-  claim every i in 1..@throws.size { @throws[i - 1].lands_ms < @throws[i].lands_ms }
+  claim every i in 1..@throws.size {
+    @throws[i - 1].journey.lands_ms < @throws[i].journey.lands_ms
+  }
   // The floor never gives a tile back or moves one, and one that has landed never drifts again.
   claim every pub method { @now_ms >= old @now_ms and keeps_floor(old self, self) }
   // Only the passing of time can touch a knot or a tile.
@@ -165,8 +170,8 @@ fn Scene.run_engine(edit self, ms: u8, tuning: Tuning) {
   tip = pose(@route, @engine.train.knots, sway(@now_ms, @sweep, @throws), bearings: @bearings).tip()
   for rank, tile in flicked {
     to = @floor.settle(@picture.tiles[tile].stone, tuning.pattern())
-    lands_ms = max(@now_ms + drift_ms, (@throws.last()?.lands_ms else 0) + patter_ms)
-    @throws.push(Throw { from: tip, rank, to, thrown_ms: @now_ms, lands_ms })
+    lands_ms = max(@now_ms + drift_ms, (@throws.last()?.journey.lands_ms else 0) + patter_ms)
+    @throws.push(Throw { to, journey: Journey { from: tip, rank, thrown_ms: @now_ms, lands_ms } })
   }
 }
 
@@ -183,7 +188,7 @@ fn sway(now_ms: Int, sweep: F64, throws: [Throw]) -> Sway {
   seconds = F64(now_ms) / 1000.0
   var lash = sweep * (seconds * 2.1).sin()
   if throws.last() is some(throw) {
-    since = F64(now_ms - throw.thrown_ms) / 1000.0
+    since = F64(now_ms - throw.journey.thrown_ms) / 1000.0
     lash += 120.0 * (-since * 4.0).exp() * (since * 11.0).sin()
   }
 
@@ -192,9 +197,9 @@ fn sway(now_ms: Int, sweep: F64, throws: [Throw]) -> Sway {
 
 // How many of the throws have landed. They land in order.
 pub fn Scene.landed(self) -> Int {
-  claim every i, throw in @throws { (i < result) == (throw.lands_ms <= @now_ms) }
+  claim every i, throw in @throws { (i < result) == (throw.journey.lands_ms <= @now_ms) }
 
-  @throws.partition_point(throw => throw.lands_ms <= @now_ms)
+  @throws.partition_point(throw => throw.journey.lands_ms <= @now_ms)
 }
 
 // Whether the last tile has landed, which finishes the floor. That's a second or more after

@@ -2,6 +2,7 @@
 import math { pi }
 import ../rules/body
 import ../rules/engine
+import ../rules/scene { Throw }
 import ../rules/tile { Spot }
 import ../rules/train { fine }
 import ../shapes/plane { Point, ease, heading }
@@ -71,11 +72,11 @@ pub view Carried() {
 
 // Where a thrown tile has got to, and how much of its way that is. The water soon slows it.
 fn drift(index: Int) -> (Spot, F64) {
-  throw = world.throws[index]
-  time = F64(world.scene.now_ms - throw.thrown_ms) / F64(throw.lands_ms - throw.thrown_ms)
+  Throw { to, journey } = world.throws[index]
+  time = F64(world.scene.now_ms - journey.thrown_ms) / F64(journey.lands_ms - journey.thrown_ms)
   part = 1.0 - (1.0 - time) * (1.0 - time)
-  spot = between(in_collar(throw.from, throw.rank), throw.to, part)
-  swerve = (throw.to.at - throw.from).perpendicular() * (0.16 * (part * pi).sin())
+  spot = between(in_collar(journey.from, journey.rank), to, part)
+  swerve = (to.at - journey.from).perpendicular() * (0.16 * (part * pi).sin())
   (Spot { ..spot, at: spot.at + swerve }, part)
 }
 
