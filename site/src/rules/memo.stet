@@ -38,9 +38,9 @@ pub fn Scene.memo(self) -> Memo {
     pried_ms: @pried_ms,
     site: @site,
     lure: @lure,
-    route: @route,
-    bearings: @bearings,
-    sweep: @sweep,
+    route: @posture.route,
+    bearings: @posture.bearings,
+    sweep: @posture.sweep,
   }
 }
 
@@ -82,9 +82,7 @@ pub fn Scene.recall(picture: Picture, memo: Memo) -> Scene? {
     pried_ms: memo.pried_ms,
     site: memo.site,
     lure: memo.lure,
-    route: memo.route,
-    bearings: memo.bearings,
-    sweep: memo.sweep,
+    posture: Posture { route: memo.route, bearings: memo.bearings, sweep: memo.sweep },
   }
 }
 

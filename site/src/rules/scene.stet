@@ -11,7 +11,7 @@ import ./pose { Sway, pose, turned }
 import ./rosette { Ring }
 import ./route { Route }
 import ./tile { Spot }
-import ./train { only_slid }
+import ./train { Knot, only_slid }
 import ./tuning { Tuning, speed }
 import ./ground
 
@@ -36,6 +36,15 @@ pub data Journey { from: Point, rank: Int, thrown_ms: Int, lands_ms: Int }
 // A tile that has been flicked. Its spot is apart from its journey, since spots aren't kept.
 pub data Throw { to: Spot, journey: Journey }
 
+// How the animal lies.
+data Posture {
+  route: Route,
+  // The angle at which each of the train's knots lies.
+  bearings: List<F64>,
+  // How far the tail swings to each side.
+  sweep: F64,
+}
+
 pub type Scene {
   pub readonly picture: Picture,
   pub readonly engine: Engine,
@@ -47,11 +56,7 @@ pub type Scene {
   // Where the mouth is heading, and the lure that this was chosen for.
   pub readonly site: Point,
   lure: Point?,
-  route: Route,
-  // The angle at which each of the train's knots lies.
-  bearings: List<F64>,
-  // How far the tail swings to each side.
-  sweep: F64,
+  posture: Posture,
 }
   // The tiles that the ledger accounts for are the picture's, and it's always the same picture.
   claim @engine.ledger.total == @picture.tiles.size
@@ -94,9 +99,7 @@ pub fn Scene.new(picture: Picture, tuning: Tuning) -> Scene {
     pried_ms: 0,
     site,
     lure: tuning.lure,
-    route,
-    bearings: [],
-    sweep: sweep_for(tuning),
+    posture: Posture { route, bearings: [], sweep: sweep_for(tuning) },
   }
 }
 
@@ -134,15 +137,16 @@ pub fn Scene.follow_posts(edit self, ms: Size, tuning: Tuning) {
 }
 
 fn Scene.turn_knots(edit self, ms: Size) {
-  swaying = sway(@now_ms, @sweep, @throws)
-  @bearings = turned(@route, @engine.train.knots, swaying, @bearings, F64(ms) / 1000.0)
+  swaying = sway(@now_ms, @posture.sweep, @throws)
+  @posture.bearings =
+    turned(@posture.route, @engine.train.knots, swaying, @posture.bearings, F64(ms) / 1000.0)
 }
 
 fn Scene.steer(edit self, ms: Size, tuning: Tuning, rosette: Point) {
   mouth = if @engine.ledger.picture.is_empty() { ground.resting_place } else { @site }
-  @route.approach(Route(mouth, tuning.posts, rosette), F64(ms) / 1000.0)
+  @posture.route.approach(Route(mouth, tuning.posts, rosette), F64(ms) / 1000.0)
   most = sweep_speed * F64(ms) / 1000.0
-  @sweep += (sweep_for(tuning) - @sweep).clamp(-most, most)
+  @posture.sweep += (sweep_for(tuning) - @posture.sweep).clamp(-most, most)
 }
 
 fn Scene.step(edit self, ms: u8, tuning: Tuning) {
@@ -163,11 +167,13 @@ fn Scene.step(edit self, ms: u8, tuning: Tuning) {
 
 fn Scene.run_engine(edit self, ms: u8, tuning: Tuning) {
   site = @site
-  has_grip = distance(@route.mouth(), site) < 5.0
+  has_grip = distance(@posture.route.mouth(), site) < 5.0
   @engine.step(ms, tuning, has_grip, (tiles, bite) => @picture.cluster(tiles, site, bite))
   flicked = @engine.ledger.floor[@throws.size..]
   if flicked.is_empty() { return }
-  tip = pose(@route, @engine.train.knots, sway(@now_ms, @sweep, @throws), bearings: @bearings).tip()
+
+  // `body` needs a whole scene, and this isn't one until the flicked tiles have their spots.
+  tip = @posture.body(@engine.train.knots, @now_ms, @throws).tip()
   for rank, tile in flicked {
     to = @floor.settle(@picture.tiles[tile].stone, tuning.pattern())
     lands_ms = max(@now_ms + drift_ms, (@throws.last()?.journey.lands_ms else 0) + patter_ms)
@@ -176,8 +182,10 @@ fn Scene.run_engine(edit self, ms: u8, tuning: Tuning) {
 }
 
 // This doesn't read the tuning, so no change can move the body until some time has passed.
-pub fn Scene.body(self) -> Body {
-  pose(@route, @engine.train.knots, sway(@now_ms, @sweep, @throws), bearings: @bearings)
+pub fn Scene.body(self) -> Body { @posture.body(@engine.train.knots, @now_ms, @throws) }
+
+fn Posture.body(self, knots: [Knot], now_ms: Int, throws: [Throw]) -> Body {
+  pose(@route, knots, sway(now_ms, @sweep, throws), bearings: @bearings)
 }
 
 // The tail swings wider for deeper petals.

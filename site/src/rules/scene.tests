@@ -152,13 +152,13 @@ test "the tail's swing narrows gradually when the petals are flattened at a stro
   var scene = Scene(slab(), tuning)
   scene.advance(750, tuning)  // The tail is now at the end of a swing.
   before = scene.body()
-  expect scene.sweep.is_near(33.0, 1e-9)
+  expect scene.posture.sweep.is_near(33.0, 1e-9)
 
   tuning.posts.move(2, point(790.0, 545.0))
   scene.follow_posts(1, tuning)
   expect biggest_move(before, scene.body()) < 3.0
   scene.follow_posts(500, tuning)
-  expect scene.sweep.is_near(12.0, 1e-9)
+  expect scene.posture.sweep.is_near(12.0, 1e-9)
 }
 
 test "knots come round to lie along the route, even while the engine is paused" {
@@ -168,7 +168,7 @@ test "knots come round to lie along the route, even while the engine is paused" 
   tuning.posts.move(1, point(200.0, 700.0))
   for _ in 0..100 { scene.follow_posts(100, tuning) }
 
-  relaxed = pose(scene.route, scene.engine.train.knots, sway(2500, scene.sweep, []))
+  relaxed = pose(scene.posture.route, scene.engine.train.knots, sway(2500, scene.posture.sweep, []))
   expect biggest_move(scene.body(), relaxed) < 0.01
 }
 
