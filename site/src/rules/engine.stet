@@ -112,15 +112,11 @@ pub fn Engine.step(
       and @ledger.floor == old @ledger.floor + old @ledger.loads[0]
       and @train.come(@train.knots[old @worked]) + collar_lead >= body.length * fine)
 
-  // Whatever the tuning says now, a knot that's on the body is still the same knot afterward.
-  claim every i, knot in old @train.knots {
-    knot.is_off() or (i < @train.knots.size and @train.knots[i].tie == knot.tie)
-  }
-
   // No knot jumps, turns back, or comes or goes partway along the body.
   claim only_slid(old @train, @train, speed(tuning.slime) * ms)
 
-  // They all wait while one is braced, and otherwise go at just the slime's speed.
+  // Whatever the tuning says now, each that hasn't run off is still the same knot. They all wait
+  // while one is braced, and otherwise go at just the slime's speed.
   spec distance = if old @braced() is none { speed(tuning.slime) * ms } else { 0 }
   claim every i, knot in old @train.knots {
     (old @train).to_go(knot) <= 0 or has_slid(old @train, @train, i, distance, distance)
