@@ -1,10 +1,11 @@
 import test_tabs { BoundingBox, BrowserTab, becomes_true, css, wait }
 import ./rules/body { Waypoint }
 import ./rules/crossings { gauss_code, simple_code }
-import ./shapes/plane { distance }
+import ./shapes/plane { distance, point }
 import ./testing/driving { Adjustment, adjust, counts, finish_whale, handle, open_page, press_at }
 import ./testing/screen {
-  colors_drawn, drawn, drawn_body, each_match, figures, paths_in, pieces, tiles_in,
+  are_round, colors_drawn, dots_of, drawn, drawn_body, each_match, figures, first_reading, paths_in,
+  pieces, ring_read, said, tiles_in,
 }
 
 with test_tabs
@@ -22,6 +23,27 @@ test "through a whole cycle, each tile is drawn once, and where the panel says t
 
   // Two stout simple knots take twelve tiles each.
   expect figures(tab) == [before[0] - 24, 0, before[2] + 24]
+}
+
+test "a first visit goes as README.md says" {
+  set_time_limit(120s)
+  tab = open_page()
+  expect figures(tab) == [1722, 0, 96]
+  wait(15s)
+  expect figures(tab) == [1698, 0, 120]
+  tab.click("Pause")
+
+  press_at(tab, 745.0, 713.0)
+  expect tiles_in(tab, ".picked").size == 7 and ring_read(tab) == first_reading
+  tab.press("escape")
+  press_at(tab, 250.0, 740.0)
+  expect said(tab).starts_with("1 mark is waiting.")
+  tab.click("Move on")
+  expect are_round(dots_of(tab, ".forecast"), 250.0, 740.0)
+
+  tab.click("Hurry")
+  wait(30s)
+  expect tiles_in(tab, ".settled").any(tile => distance(tile, point(250.0, 740.0)) < 14.0)
 }
 
 test "tiles keep their colors all the way to the floor" {
